@@ -1,0 +1,74 @@
+const largest = F64.max_value()
+const smallest = 5e-324
+const infinity = F64.infinity()
+const nan = F64.nan()
+const loosest = Tolerance { absolute: infinity, relative: infinity, ulps: u64.max_value() }
+
+test "an absolute tolerance includes its limit" {
+  expect is_close(1.0, 1.5, Tolerance { absolute: 0.5 })
+  expect not is_close(1.0, 1.5.nextafter(2.0), Tolerance { absolute: 0.5 })
+  expect is_close(-0.25, 0.25, Tolerance { absolute: 0.5 })
+}
+
+test "a relative tolerance goes by the larger magnitude" {
+  sign = each(1.0, -1.0)
+  expect is_close(sign * 9.0, sign * 10.0, Tolerance { relative: 0.1 })
+  expect is_close(sign * 10.0, sign * 7.0, Tolerance { relative: 0.3 })
+  expect not is_close(sign * 8.99, sign * 10.0, Tolerance { relative: 0.1 })
+  expect not is_close(0.0, sign * 1e-300, Tolerance { relative: 0.999 })
+}
+
+test "units in the last place are counted across powers of two, and across zero" {
+  expect is_close(0.1 + 0.2, 0.3, Tolerance { ulps: 1 })
+  expect gap_between(1.0.nextafter(0.0), 1.0.nextafter(2.0)).ulps == 2
+  expect is_close(-smallest, smallest, Tolerance { ulps: 2 })
+  expect not is_close(-smallest, smallest, Tolerance { ulps: 1 })
+  expect gap_between(-0.0, smallest).ulps == 1
+  expect gap_between(-largest, largest).ulps == 0xffdf_ffff_ffff_fffe
+}
+
+test "meeting any one tolerance is enough" {
+  tolerance = Tolerance { absolute: 1e-12, relative: 1e-20, ulps: 1 }
+  expect is_close(0.0, 1e-13, tolerance)
+  expect is_close(1e20, 1e20.nextafter(0.0), tolerance)
+  expect is_close(1e20, 1.01e20, Tolerance { ..tolerance, relative: 0.1 })
+  expect not is_close(1.0, 1.001, tolerance)
+}
+
+test "a difference that overflows is still judged by its true size" {
+  expect not is_close(-largest, largest, Tolerance { absolute: largest, relative: 1.99 })
+  expect is_close(-largest, largest, Tolerance { relative: 2.0 })
+  expect is_close(-largest, largest, Tolerance { absolute: infinity })
+  expect is_close(-largest / 2.0, largest, Tolerance { relative: 1.5 })
+  expect not is_close(-largest / 2.0, largest, Tolerance { relative: 1.49 })
+}
+
+test "a relative tolerance isn't rounded up among the subnormal numbers" {
+  expect not is_close(0.0, smallest, Tolerance { relative: 0.9 })
+  expect not is_close(2.0 * smallest, 3.0 * smallest, Tolerance { relative: 0.3 })
+  expect is_close(2.0 * smallest, 3.0 * smallest, Tolerance { relative: 0.34 })
+}
+
+test "the two zeros are equal" { expect is_close(0.0, -0.0, Tolerance {}) }
+
+test "an infinity matches only itself" {
+  end = each(infinity, -infinity)
+  expect is_close(end, end, Tolerance {})
+  expect not is_close(end, each(-end, largest, -largest, 0.0, nan), loosest)
+}
+
+test "a NaN matches only a NaN, and only on request" {
+  expect not is_close(nan, nan, loosest)
+  expect is_close(nan, -nan, Tolerance { nan_matches_nan: true })
+  expect not is_close(nan, each(0.0, infinity), Tolerance { ..loosest, nan_matches_nan: true })
+}
+
+test "closeness isn't transitive" {
+  tolerance = Tolerance { absolute: 1.0 }
+  expect is_close(0.0, 1.0, tolerance) and is_close(1.0, 2.0, tolerance)
+  expect not is_close(0.0, 2.0, tolerance)
+}
+
+test "a margin can't be negative or NaN" {
+  expect Margin.of(each(-smallest, -infinity, nan)) is none
+}
