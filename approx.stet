@@ -8,6 +8,6 @@ pub type Tolerance = floats.Tolerance
 pub type Margin = floats.Margin
 
 // Returns true if the two numbers meet any one of the tolerances.
-pub fn is_close(left: F64, right: F64, tolerance: Tolerance) -> Bool {
+pub fn is_close<T: floats.Binary>(left: T, right: T, tolerance: Tolerance) -> Bool {
   floats.is_close(left, right, tolerance)
 }

@@ -11,7 +11,8 @@ pub data Tolerance {
   absolute: Margin = 0.0,
   // The most that |left - right| / max(|left|, |right|) may be.
   relative: Margin = 0.0,
-  // The most steps that may lead from one to the other, going from each float to the next.
+  // The most steps that may lead from one to the other, going from each float to the next of the
+  // same type.
   ulps: u64 = 0,
   // Whether a NaN matches another NaN. It never matches anything else.
   nan_matches_nan: Bool = false,
@@ -21,10 +22,28 @@ pub data Tolerance {
 // the difference is too large for an F64.
 pub data Gap { absolute: F64, relative: F64, ulps: u64 }
 
-pub fn is_close(left: F64, right: F64, tolerance: Tolerance) -> Bool {
+// What a comparison needs of F32 and F64.
+pub trait Binary: Number {
+  // The number's bits without its sign, which count the steps to it from zero.
+  steps_from_zero(self) -> Int uses nothing
+}
+
+pub F64 is Binary {
+  fn steps_from_zero(self) -> Int { Int(@bits() & 0x7fff_ffff_ffff_ffff) }
+}
+
+pub F32 is Binary {
+  fn steps_from_zero(self) -> Int { Int(@bits() & 0x7fff_ffff) }
+}
+
+pub fn is_close<T: Binary>(left: T, right: T, tolerance: Tolerance) -> Bool {
   if left == right { return true }  // This covers the two zeros, and an infinity with itself.
-  if left.is_nan() and right.is_nan() { return tolerance.nan_matches_nan }
-  left.is_finite() and right.is_finite() and gap_between(left, right).is_within(tolerance)
+  if F64(left).is_nan() and F64(right).is_nan() { return tolerance.nan_matches_nan }
+  are_finite(left, right) and gap_between(left, right).is_within(tolerance)
+}
+
+pub fn are_finite<T: Binary>(left: T, right: T) -> Bool {
+  F64(left).is_finite() and F64(right).is_finite()
 }
 
 // The gap is measured without the tolerance, which is only ever compared with it. So there's no
@@ -35,11 +54,11 @@ fn Gap.is_within(self, tolerance: Tolerance) -> Bool {
 
 // Measures two finite floats that aren't equal. Putting them in order first means that swapping
 // them can't change the arithmetic.
-pub fn gap_between(left: F64, right: F64) -> Gap {
+pub fn gap_between<T: Binary>(left: T, right: T) -> Gap {
   (low, high) = if left < right { (left, right) } else { (right, left) }
   Gap {
-    absolute: high - low,
-    relative: relative_difference(low, high),
+    absolute: F64(high) - F64(low),
+    relative: relative_difference(F64(low), F64(high)),
     ulps: u64(i128(position(high)) - i128(position(low))),
   }
 }
@@ -54,7 +73,6 @@ fn relative_difference(low: F64, high: F64) -> F64 {
 }
 
 // Numbers the floats in order, so that neighbors differ by 1 and both zeros are at 0.
-fn position(number: F64) -> Int {
-  steps_from_zero = Int(number.bits() & 0x7fff_ffff_ffff_ffff)
-  if number < 0.0 { -steps_from_zero } else { steps_from_zero }
+fn position<T: Binary>(number: T) -> Int {
+  if F64(number) < 0.0 { -number.steps_from_zero() } else { number.steps_from_zero() }
 }

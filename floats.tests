@@ -72,3 +72,27 @@ test "closeness isn't transitive" {
 test "a margin can't be negative or NaN" {
   expect Margin.of(each(-smallest, -infinity, nan)) is none
 }
+
+test "an F32's last place is its own" (bits: u32, steps: u8) {
+  start = F32.from_bits(bits)
+  var end = start
+  for _ in 0..=Int(steps) { end = end.nextafter(F32.infinity()) }
+
+  ulps = u64(steps) + 1
+  is_measurable = start.is_finite() and end.is_finite()
+  expect is_close(start, end, Tolerance { ulps }) == (is_measurable or start == end)
+  if start != end {
+    expect not is_close(start, end, Tolerance { ulps: ulps - 1 })
+  }
+}
+
+test "F32s follow the same rules at zero, near overflow and beyond it" {
+  top = F32.max_value()
+  expect is_close(F32(0.0), F32(-0.0), Tolerance {})
+  expect gap_between(F32(-1e-45), F32(1e-45)).ulps == 2
+  expect gap_between(-top, top)
+    == Gap { absolute: 2.0 * F64(top), relative: 2.0, ulps: 0xfeff_fffe }
+  expect not is_close(top, F32.infinity(), loosest)
+  expect not is_close(F32.nan(), F32.nan(), loosest)
+  expect is_close(F32.nan(), F32.nan(), Tolerance { nan_matches_nan: true })
+}
