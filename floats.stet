@@ -22,6 +22,10 @@ pub data Tolerance {
 // the difference is too large for an F64.
 pub data Gap { absolute: F64, relative: F64, ulps: u64 }
 
+Gap is Shown {
+  fn text(self) -> Text { "absolute {@absolute}, relative {@relative}, ulps {@ulps}" }
+}
+
 // What a comparison needs of F32 and F64.
 pub trait Binary: Number {
   // The number's bits without its sign, which count the steps to it from zero.
