@@ -2,6 +2,7 @@
 
 pub module
 
+import type_parts { Array, Slice }
 import ./discrepancy
 import ./floats
 
@@ -10,19 +11,75 @@ pub type Margin = floats.Margin
 pub type Gap = floats.Gap
 pub type Discrepancy = discrepancy.Discrepancy
 pub type Difference = discrepancy.Difference
+pub type Step = discrepancy.Step
 
 // Returns the worst discrepancy between the two values, or none if they're close.
-pub fn compare<T: floats.Binary>(left: T, right: T, tolerance: Tolerance) -> Discrepancy? {
-  discrepancy.between_floats(left, right, tolerance)
+pub fn compare<T: Comparable>(left: T, right: T, tolerance: Tolerance) -> Discrepancy? {
+  var pairs = Pairs { tolerance }
+  left.pair_parts(right, edit pairs)
+  pairs.worst
 }
 
 // Returns just the verdict, as a solver needs to decide when to stop.
-pub fn is_close<T: floats.Binary>(left: T, right: T, tolerance: Tolerance) -> Bool {
+pub fn is_close<T: Comparable>(left: T, right: T, tolerance: Tolerance) -> Bool {
   compare(left, right, tolerance) is none
 }
 
 // Fails with the worst discrepancy unless the two values are close. In a test, that fails the test
 // and prints the discrepancy.
-pub fn check<T: floats.Binary>(left: T, right: T, tolerance: Tolerance) fails Discrepancy {
+pub fn check<T: Comparable>(left: T, right: T, tolerance: Tolerance) fails Discrepancy {
   if compare(left, right, tolerance) is some(worst) { fail worst }
+}
+
+// A type whose values can be compared approximately.
+pub trait Comparable {
+  // Gives `pairs` each part of `self`, together with the corresponding part of `other`.
+  pair_parts(self, other: Self, edit pairs: Pairs) uses nothing
+}
+
+// Compares the parts of two values as it's given them, and keeps the worst discrepancy.
+pub type Pairs { tolerance: Tolerance, worst: Discrepancy? = none }
+
+// Of equally bad discrepancies, this keeps the first.
+fn Pairs.note(edit self, take found: Discrepancy) {
+  if @worst is some(worst) and not discrepancy.is_worse(found, worst) { return }
+  @worst = found
+}
+
+fn Pairs.floats<T: floats.Binary>(edit self, left: T, right: T) {
+  if discrepancy.between_floats(left, right, @tolerance) is some(found) { @note(found) }
+}
+
+fn Pairs.item<T: Comparable>(edit self, index: Size, left: T, right: T) {
+  if compare(left, right, @tolerance) is some(found) {
+    @note(discrepancy.inside(:item(index), found))
+  }
+}
+
+fn Pairs.items<T: Comparable>(edit self, left: [T], right: [T]) {
+  if left.size != right.size {
+    return @note(discrepancy.between_sizes(left.size, right.size))
+  }
+
+  for index in 0..left.size { @item(index, left[index], right[index]) }
+}
+
+pub F64 is Comparable {
+  fn pair_parts(self, other: F64, edit pairs: Pairs) { pairs.floats(self, other) }
+}
+
+pub F32 is Comparable {
+  fn pair_parts(self, other: F32, edit pairs: Pairs) { pairs.floats(self, other) }
+}
+
+pub Slice<T: Comparable> is Comparable {
+  fn pair_parts(self, other: [T], edit pairs: Pairs) { pairs.items(self, other) }
+}
+
+pub List<T: Comparable> is Comparable {
+  fn pair_parts(self, other: List<T>, edit pairs: Pairs) { pairs.items(self, other) }
+}
+
+pub Array<T: Comparable, n> is Comparable {
+  fn pair_parts(self, other: [T; n], edit pairs: Pairs) { pairs.items(self, other) }
 }

@@ -21,3 +21,58 @@ test "check fails with the discrepancy" {
   check(1.0, 1.001, hundredth)
   expect check(1.0, infinity, hundredth) fails Discrepancy { difference: :not_finite(_, _), .. }
 }
+
+fn worst_location<T: Comparable>(left: T, right: T, tolerance: Tolerance) -> Text {
+  (compare(left, right, tolerance) else panic("the values were close")).location()
+}
+
+test "lists, slices and arrays are compared item by item" {
+  list: List<F64> = [1.0, 2.0]
+  expect is_close(list, [1.001, 2.001], hundredth)
+  expect is_close(list[1..], [2.001], hundredth)
+  expect is_close(list[..0], [], hundredth)
+  expect not is_close([1.0, 2.0], [2.0, 1.0], hundredth)
+  expect is_close([F32(1.0)], [F32(1.0).nextafter(2.0)], Tolerance { ulps: 1 })
+}
+
+test "sequences of different sizes never match" {
+  list: List<F64> = [1.0]
+  expect report(compare(list, [1.0, 1.0], hundredth)) == "1 item vs 2"
+  expect report(compare(list, [], hundredth)) == "1 item vs 0"
+}
+
+test "a location leads from the outside in" {
+  worst = compare([[0.0, 0.0, 0.0], [0.0, 0.0, 0.0]], [[0.0, 1.0, 0.0], [0.0, 0.0, nan]], hundredth)
+  expect report(worst) == "at [1][2]: 0 vs NaN"
+  expect worst?.path() == some([Step.item(1), Step.item(2)].list())
+}
+
+test "the worst pair is the one that needs the tolerance loosened the most" {
+  left = [1000.0, 1.0, 1e-6]
+  right = [1010.0, 1.5, 1e-3]
+  expect worst_location(left, right, Tolerance { absolute: 1e-4 }) == "[0]"
+  expect worst_location(left, right, Tolerance { relative: 1e-4 }) == "[2]"
+  expect worst_location(left, right, Tolerance { ulps: 4 }) == "[2]"
+  expect worst_location(left, right, Tolerance { absolute: 1e-4, relative: 1e-4 }) == "[1]"
+  expect worst_location(left, right, Tolerance { absolute: -0.0, relative: 1e-4 }) == "[2]"
+}
+
+test "a pair that passes is never reported, however large its difference" {
+  expect worst_location([1e9, 1.0], [1.001e9, 1.1], Tolerance { relative: 0.01 }) == "[1]"
+}
+
+test "a wrong shape is worse than a NaN or an infinity, which is worse than any finite gap" {
+  top = F64.max_value()
+  expect worst_location([top, 0.0, top], [-top, each(nan, infinity), -top], hundredth) == "[1]"
+
+  rows: List<List<F64>> = [[0.0], [0.0], [0.0]]
+  expect worst_location(rows, [[nan], [], [nan]], hundredth) == "[1]"
+}
+
+test "ties go to the larger absolute difference, and then to the first" {
+  expect worst_location([1.0, 1.0, 1.0], [2.0, 4.0, 3.0], Tolerance {}) == "[1]"
+  expect worst_location([1.0, 4.0, 2.0], [2.0, 8.0, 4.0], Tolerance { relative: 0.1 }) == "[1]"
+  expect worst_location([0.0, 0.0], [1e10, 1e20], Tolerance { absolute: 1e-300 }) == "[1]"
+  expect worst_location([0.0, 1.0, 2.0], [0.0, 2.0, 1.0], hundredth) == "[1]"
+  expect worst_location([0.0, 0.0], [infinity, nan], hundredth) == "[0]"
+}

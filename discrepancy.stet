@@ -1,4 +1,4 @@
-// What a failed comparison reports.
+// What a failed comparison reports, and which of two discrepancies is the worse.
 
 import ./floats { Binary, Gap, Tolerance }
 
@@ -9,31 +9,100 @@ pub type Difference =
   | too_far(left: F64, right: F64, gap: Gap)
   // One of the floats, or both, is infinite or NaN.
   | not_finite(left: F64, right: F64)
+  // Two sequences have different numbers of items.
+  | sizes(left: Size, right: Size)
 
 Difference is Shown {
   fn text(self) -> Text {
     match self {
       :too_far(left, right, gap) => "{left} vs {right} ({gap})"
       :not_finite(left, right) => "{left} vs {right}"
+      :sizes(left, right) => "{left.with_noun("item", "items")} vs {right}"
     }
   }
 }
 
-pub type Discrepancy { pub readonly difference: Difference }
+// One step from a structure down to something in it.
+pub type Step = item(Size)
+
+// Severities compare field by field, and the greater is the worse.
+data Severity {
+  // 2 for a mismatch of shapes, 1 for a float that isn't finite, and 0 for finite floats.
+  tier: u8,
+  // How many times looser the tolerance would have to be.
+  excess: F64 = 0.0,
+  // This breaks ties, as when every limit is zero and so every excess is infinite.
+  absolute: F64 = 0.0,
+}
+
+Severity is Ordered
+
+pub type Discrepancy {
+  pub readonly difference: Difference,
+  severity: Severity,
+  // A step is added as the comparison returns from each level, so the innermost comes first. That
+  // way, parts that match cost nothing to locate.
+  steps_outward: List<Step> = [],
+}
 
 pub Discrepancy is Shown {
-  fn text(self) -> Text { "{@difference}" }
+  fn text(self) -> Text {
+    if @steps_outward.is_empty() { "{@difference}" } else { "at {@location()}: {@difference}" }
+  }
+}
+
+// Returns the steps that lead to the discrepancy from the values that were compared.
+pub fn Discrepancy.path(self) -> List<Step> { @steps_outward.reversed() }
+
+// Returns the path as it would be written in code, such as "[2][0]". It's empty if the discrepancy
+// is between the compared values themselves.
+pub fn Discrepancy.location(self) -> Text {
+  var location = ""
+  for step in reverse @steps_outward {
+    match step {
+      :item(index) => location.add("[{index}]")
+    }
+  }
+
+  location
+}
+
+// Returns the discrepancy as it's seen from one level further out.
+pub fn inside(take step: Step, take found: Discrepancy) -> Discrepancy {
+  found.steps_outward.push(step)
+  found
+}
+
+pub fn is_worse(one: Discrepancy, other: Discrepancy) -> Bool { one.severity > other.severity }
+
+pub fn between_sizes(left: Size, right: Size) -> Discrepancy {
+  Discrepancy { difference: :sizes(left, right), severity: Severity { tier: 2 } }
 }
 
 // Returns none if the two floats are close.
 pub fn between_floats<T: Binary>(left: T, right: T, tolerance: Tolerance) -> Discrepancy? {
   if floats.is_close(left, right, tolerance) { return none }
-
-  difference: Difference = if floats.are_finite(left, right) {
-    :too_far(F64(left), F64(right), floats.gap_between(left, right))
-  } else {
-    :not_finite(F64(left), F64(right))
+  if not floats.are_finite(left, right) {
+    difference = Difference.not_finite(F64(left), F64(right))
+    return Discrepancy { difference, severity: Severity { tier: 1 } }
   }
 
-  Discrepancy { difference }
+  gap = floats.gap_between(left, right)
+  Discrepancy {
+    difference: :too_far(F64(left), F64(right), gap),
+    severity: Severity { tier: 0, excess: excess(gap, tolerance), absolute: gap.absolute },
+  }
+}
+
+// Meeting any one limit would be enough, so this goes by the one that's missed by the least.
+fn excess(gap: Gap, tolerance: Tolerance) -> F64 {
+  absolute = times_over(gap.absolute, tolerance.absolute)
+  relative = times_over(gap.relative, tolerance.relative)
+  ulps = times_over(F64(gap.ulps), F64(tolerance.ulps))
+  min(absolute, min(relative, ulps))
+}
+
+fn times_over(distance: F64, limit: F64) -> F64 {
+  // A limit may be -0.0, and dividing by that would give the mildest excess and not the worst.
+  if limit == 0.0 { F64.infinity() } else { distance / limit }
 }
