@@ -33,12 +33,31 @@ pub fn check<T: Comparable>(left: T, right: T, tolerance: Tolerance) fails Discr
 
 // A type whose values can be compared approximately.
 pub trait Comparable {
-  // Gives `pairs` each part of `self`, together with the corresponding part of `other`.
+  // Gives `pairs` each part of `self`, together with the corresponding part of `other`. A part
+  // that's left out isn't compared. Treat the two sides alike, so that they can be swapped.
   pair_parts(self, other: Self, edit pairs: Pairs) uses nothing
 }
 
 // Compares the parts of two values as it's given them, and keeps the worst discrepancy.
 pub type Pairs { tolerance: Tolerance, worst: Discrepancy? = none }
+
+// Compares two corresponding parts, which a location will call `name`.
+pub fn Pairs.part<T: Comparable>(edit self, name: Str, left: T, right: T) {
+  if compare(left, right, @tolerance) is some(found) {
+    @note(discrepancy.inside(:part(name), found))
+  }
+}
+
+// Compares two parts that no tolerance applies to, such as names or counts, with `==`.
+pub fn Pairs.exact<T: Equal + Shown>(edit self, name: Str, left: T, right: T) {
+  if left != right {
+    @note(discrepancy.inside(:part(name), discrepancy.mismatch("{left}", "{right}")))
+  }
+}
+
+// Says that the two values have different shapes, as two cases of a variant do. The texts describe
+// each side for the report.
+pub fn Pairs.mismatch(edit self, left: Str, right: Str) { @note(discrepancy.mismatch(left, right)) }
 
 // Of equally bad discrepancies, this keeps the first.
 fn Pairs.note(edit self, take found: Discrepancy) {

@@ -11,6 +11,9 @@ pub type Difference =
   | not_finite(left: F64, right: F64)
   // Two sequences have different numbers of items.
   | sizes(left: Size, right: Size)
+  // Two variants have different cases, or two parts that have to be equal aren't. Each side is
+  // described in words.
+  | mismatch(left: Text, right: Text)
 
 Difference is Shown {
   fn text(self) -> Text {
@@ -18,12 +21,13 @@ Difference is Shown {
       :too_far(left, right, gap) => "{left} vs {right} ({gap})"
       :not_finite(left, right) => "{left} vs {right}"
       :sizes(left, right) => "{left.with_noun("item", "items")} vs {right}"
+      :mismatch(left, right) => "{left} vs {right}"
     }
   }
 }
 
 // One step from a structure down to something in it.
-pub type Step = item(Size)
+pub type Step = part(Text) | item(Size)
 
 // Severities compare field by field, and the greater is the worse.
 data Severity {
@@ -54,12 +58,13 @@ pub Discrepancy is Shown {
 // Returns the steps that lead to the discrepancy from the values that were compared.
 pub fn Discrepancy.path(self) -> List<Step> { @steps_outward.reversed() }
 
-// Returns the path as it would be written in code, such as "[2][0]". It's empty if the discrepancy
-// is between the compared values themselves.
+// Returns the path as it would be written in code, such as "bodies[2].mass". It's empty if the
+// discrepancy is between the compared values themselves.
 pub fn Discrepancy.location(self) -> Text {
   var location = ""
   for step in reverse @steps_outward {
     match step {
+      :part(name) => location.add(if location.is_empty() { name } else { ".{name}" })
       :item(index) => location.add("[{index}]")
     }
   }
@@ -77,6 +82,10 @@ pub fn is_worse(one: Discrepancy, other: Discrepancy) -> Bool { one.severity > o
 
 pub fn between_sizes(left: Size, right: Size) -> Discrepancy {
   Discrepancy { difference: :sizes(left, right), severity: Severity { tier: 2 } }
+}
+
+pub fn mismatch(left: Str, right: Str) -> Discrepancy {
+  Discrepancy { difference: :mismatch(left, right), severity: Severity { tier: 2 } }
 }
 
 // Returns none if the two floats are close.
