@@ -2,7 +2,7 @@
 
 pub module
 
-import type_parts { Array, Slice }
+import type_parts { Array, Optional, Slice }
 import ./discrepancy
 import ./floats
 
@@ -101,4 +101,39 @@ pub List<T: Comparable> is Comparable {
 
 pub Array<T: Comparable, n> is Comparable {
   fn pair_parts(self, other: [T; n], edit pairs: Pairs) { pairs.items(self, other) }
+}
+
+pub Deque<T: Comparable> is Comparable {
+  fn pair_parts(self, other: Deque<T>, edit pairs: Pairs) {
+    if @size != other.size {
+      return pairs.note(discrepancy.between_sizes(@size, other.size))
+    }
+
+    for index in 0..@size { pairs.item(index, self[index], other[index]) }
+  }
+}
+
+// An optional, a Box or a Frozen adds no step to a location, since it holds at most one value.
+
+pub Optional<T: Comparable> is Comparable {
+  fn pair_parts(self, other: T?, edit pairs: Pairs) {
+    match (self, other) {
+      (some(left), some(right)) => left.pair_parts(right, edit pairs)
+      (some(_), none) => pairs.mismatch("a value", "none")
+      (none, some(_)) => pairs.mismatch("none", "a value")
+      (none, none) => {}
+    }
+  }
+}
+
+pub Box<T: Comparable> is Comparable {
+  fn pair_parts(self, other: Box<T>, edit pairs: Pairs) {
+    T.pair_parts(@value, other.value, edit pairs)
+  }
+}
+
+pub Frozen<T: Comparable + Owned> is Comparable {
+  fn pair_parts(self, other: Frozen<T>, edit pairs: Pairs) {
+    T.pair_parts(@value, other.value, edit pairs)
+  }
 }

@@ -76,3 +76,43 @@ test "ties go to the larger absolute difference, and then to the first" {
   expect worst_location([0.0, 1.0, 2.0], [0.0, 2.0, 1.0], hundredth) == "[1]"
   expect worst_location([0.0, 0.0], [infinity, nan], hundredth) == "[0]"
 }
+
+test "a deque is compared from its front" {
+  var deque = Deque.of([2.0, 3.0])
+  deque.push_front(1.0)
+  expect is_close(deque, Deque.of([1.001, 2.0, 3.0]), hundredth)
+  expect worst_location(deque, Deque.of([1.0, 2.0, 4.0]), hundredth) == "[2]"
+  expect report(compare(deque, Deque.of([1.0]), hundredth)) == "3 items vs 1"
+}
+
+test "none matches only none" {
+  readings: List<F64?> = [1.0, none]
+  expect is_close(readings, [1.001, none], hundredth)
+  expect report(compare(readings, [nan, none], hundredth)) == "at [0]: 1 vs NaN"
+  expect report(compare(readings, [none, none], hundredth)) == "at [0]: a value vs none"
+  expect report(compare(readings, [1.0, 0.0], hundredth)) == "at [1]: none vs a value"
+}
+
+test "a Box or a Frozen is compared by what it holds" {
+  expect is_close(Box.of(1.0), Box.of(1.001), hundredth)
+  expect is_close(Frozen.of(1.0), Frozen.of(1.001), hundredth)
+  expect report(compare(Box.of([1.0]), Box.of([nan]), hundredth)) == "at [0]: 1 vs NaN"
+  expect report(compare(Frozen.of([1.0]), Frozen.of([nan]), hundredth)) == "at [0]: 1 vs NaN"
+}
+
+data Reading { value: F64, error: F64 }
+
+Reading is Comparable {
+  fn pair_parts(self, other: Reading, edit pairs: Pairs) {
+    pairs.part("value", @value, other.value)
+    pairs.part("error", @error, other.error)
+  }
+}
+
+// On a Box or a Frozen, `.value` can also mean a field of what it holds.
+test "a boxed record with a field called value is compared in full" {
+  left = Reading { value: 1.0, error: 0.0 }
+  right = Reading { value: 1.0, error: 1.0 }
+  expect worst_location(Box.of(left), Box.of(right), hundredth) == "error"
+  expect worst_location(Frozen.of(left), Frozen.of(right), hundredth) == "error"
+}
