@@ -2,6 +2,8 @@
 
 pub module
 
+must only panic explicitly
+
 import type_parts { Array, Optional, Slice }
 import ./discrepancy
 import ./floats

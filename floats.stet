@@ -56,9 +56,10 @@ fn Gap.is_within(self, tolerance: Tolerance) -> Bool {
   @absolute <= tolerance.absolute or @relative <= tolerance.relative or @ulps <= tolerance.ulps
 }
 
-// Measures two finite floats that aren't equal. Putting them in order first means that swapping
-// them can't change the arithmetic.
+// Putting the two in order first means that swapping them can't change the arithmetic.
 pub fn gap_between<T: Binary>(left: T, right: T) -> Gap {
+  require are_finite(left, right), left != right
+
   (low, high) = if left < right { (left, right) } else { (right, left) }
   Gap {
     absolute: F64(high) - F64(low),
@@ -78,5 +79,5 @@ fn relative_difference(low: F64, high: F64) -> F64 {
 
 // Numbers the floats in order, so that neighbors differ by 1 and both zeros are at 0.
 fn position<T: Binary>(number: T) -> Int {
-  if F64(number) < 0.0 { -number.steps_from_zero() } else { number.steps_from_zero() }
+  if number < 0 { -number.steps_from_zero() } else { number.steps_from_zero() }
 }
