@@ -78,11 +78,22 @@ fn Pairs.item<T: Comparable>(edit self, index: Size, left: T, right: T) {
 }
 
 fn Pairs.items<T: Comparable>(edit self, left: [T], right: [T]) {
+  claim (@worst is none)
+    == (old @worst is none
+      and left.size == right.size
+      and every i in 0..left.size { is_close(left[i], right[i], old @tolerance) })
+
   if left.size != right.size {
     return @note(discrepancy.between_sizes(left.size, right.size))
   }
 
-  for index in 0..left.size { @item(index, left[index], right[index]) }
+  for index in 0..left.size {
+    invariant (@worst is none)
+      == (old @worst is none
+        and every done in 0..index { is_close(left[done], right[done], @tolerance) })
+
+    @item(index, left[index], right[index])
+  }
 }
 
 pub F64 is Comparable {

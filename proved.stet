@@ -1,6 +1,6 @@
 // The laws of closeness, stated about the functions that users call. This file is only here for its
 // proofs, and the package's users can't import it.
-import ./approx { Tolerance, is_close }
+import ./approx { Comparable, Pairs, Tolerance, is_close }
 
 // Whether `loose` allows at least as much as `tight` in every way.
 spec fn is_looser(loose: Tolerance, tight: Tolerance) -> Bool {
@@ -63,5 +63,66 @@ pub proof fn any_one_tolerance_is_enough(a: F64, b: F64, c: F32, d: F32, toleran
   claim if c.is_finite() {
     is_close(c, d, tolerance)
       == (is_close(c, d, absolute) or is_close(c, d, relative) or is_close(c, d, ulps))
+  }
+}
+
+pub proof fn lists_pass_when_every_pair_does(a: List<F64>, b: List<F64>, tolerance: Tolerance) {
+  claim is_close(a, b, tolerance)
+    == (a.size == b.size and every i in 0..a.size { is_close(a[i], b[i], tolerance) })
+}
+
+pub proof fn tables_pass_when_every_row_does(
+  a: List<List<F64>>,
+  b: List<List<F64>>,
+  tolerance: Tolerance,
+) {
+  claim is_close(a, b, tolerance)
+    == (a.size == b.size and every i in 0..a.size { is_close(a[i], b[i], tolerance) })
+}
+
+pub proof fn lists_can_be_swapped(a: List<F64>, b: List<F64>, tolerance: Tolerance) {
+  claim is_close(a, b, tolerance) == is_close(b, a, tolerance)
+}
+
+pub proof fn loosening_keeps_a_list_passing(
+  a: List<F64>,
+  b: List<F64>,
+  tight: Tolerance,
+  loose: Tolerance,
+) {
+  require is_looser(loose, tight)
+
+  claim if is_close(a, b, tight) { is_close(a, b, loose) }
+}
+
+// A user's type, which makes each of the calls that Pairs offers.
+pub type Signal = silent | sampled(channel: Int, gain: F32, samples: List<F64>)
+
+pub Signal is Comparable {
+  fn pair_parts(self, other: Signal, edit pairs: Pairs) {
+    match (self, other) {
+      (:silent, :silent) => {}
+      (:sampled(channel, gain, samples), :sampled(other_channel, other_gain, other_samples)) => {
+        pairs.part("gain", gain, other_gain)
+        pairs.exact("channel", channel, other_channel)
+        pairs.part("samples", samples, other_samples)
+      }
+      else => pairs.mismatch("one case", "another")
+    }
+  }
+}
+
+pub proof fn a_variant_passes_when_its_case_and_parts_do(
+  a: Signal,
+  b: Signal,
+  tolerance: Tolerance,
+) {
+  claim is_close(a, b, tolerance) == match (a, b) {
+    (:silent, :silent) => true
+    (:sampled(channel, gain, samples), :sampled(other_channel, other_gain, other_samples)) =>
+      channel == other_channel
+        and is_close(gain, other_gain, tolerance)
+        and is_close(samples, other_samples, tolerance)
+    else => false
   }
 }
