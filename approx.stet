@@ -78,22 +78,49 @@ fn Pairs.item<T: Comparable>(edit self, index: Size, left: T, right: T) {
 }
 
 fn Pairs.items<T: Comparable>(edit self, left: [T], right: [T]) {
-  claim (@worst is none)
-    == (old @worst is none
-      and left.size == right.size
-      and every i in 0..left.size { is_close(left[i], right[i], old @tolerance) })
-
   if left.size != right.size {
-    return @note(discrepancy.between_sizes(left.size, right.size))
+    @note(discrepancy.between_sizes(left.size, right.size))
+  } else if worst_item(left, right, @tolerance) is some(found) {
+    @note(found)
   }
+}
 
+fn worst_item<T: Comparable>(left: [T], right: [T], tolerance: Tolerance) -> Discrepancy? {
+  require left.size == right.size
+
+  claim is_worst_of_first(left.size, result, left, right, tolerance)
+
+  var pairs = Pairs { tolerance }
   for index in 0..left.size {
-    invariant (@worst is none)
-      == (old @worst is none
-        and every done in 0..index { is_close(left[done], right[done], @tolerance) })
+    invariant is_worst_of_first(index, pairs.worst, left, right, tolerance)
 
-    @item(index, left[index], right[index])
+    pairs.item(index, left[index], right[index])
   }
+
+  pairs.worst
+}
+
+// Whether `kept` is the right report for the first `count` items. It's none if they're all close.
+// Otherwise it comes from one of them, says which, and is as bad as any.
+spec fn is_worst_of_first<T: Comparable>(
+  count: Size,
+  kept: Discrepancy?,
+  left: [T],
+  right: [T],
+  tolerance: Tolerance,
+) -> Bool {
+  require count <= left.size, count <= right.size
+
+  worst = kept else return every i in 0..count { is_close(left[i], right[i], tolerance) }
+  (any i in 0..count {
+    compare(left[i], right[i], tolerance) is some(found)
+      and identical(worst, discrepancy.inside(:item(i), found))
+  })
+    and every i in 0..count {
+      if compare(left[i], right[i], tolerance) is some(found) {
+        not discrepancy.is_worse(found, worst)
+      }
+    }
 }
 
 pub F64 is Comparable {

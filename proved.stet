@@ -1,6 +1,7 @@
 // The laws of closeness, stated about the functions that users call. This file is only here for its
 // proofs, and the package's users can't import it.
-import ./approx { Comparable, Pairs, Tolerance, is_close }
+import ./approx { Comparable, Pairs, Tolerance, compare, is_close }
+import ./discrepancy { is_worse }
 
 // Whether `loose` allows at least as much as `tight` in every way.
 spec fn is_looser(loose: Tolerance, tight: Tolerance) -> Bool {
@@ -93,6 +94,28 @@ pub proof fn loosening_keeps_a_list_passing(
   require is_looser(loose, tight)
 
   claim if is_close(a, b, tight) { is_close(a, b, loose) }
+}
+
+pub proof fn no_pair_is_worse_than_the_report(a: List<F64>, b: List<F64>, tolerance: Tolerance) {
+  require a.size == b.size
+
+  claim every i in 0..a.size {
+    if compare(a[i], b[i], tolerance) is some(found) {
+      compare(a, b, tolerance) is some(worst) and not is_worse(found, worst)
+    }
+  }
+}
+
+pub proof fn the_report_leads_to_its_pair(a: List<F64>, b: List<F64>, tolerance: Tolerance) {
+  require a.size == b.size
+
+  claim if compare(a, b, tolerance) is some(worst) {
+    worst.path() is [:item(i)]
+      and i < a.size
+      and compare(a[i], b[i], tolerance) is some(found)
+      and identical(found.difference, worst.difference)
+      and not is_worse(worst, found)
+  }
 }
 
 // A user's type, which makes each of the calls that Pairs offers.
