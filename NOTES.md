@@ -12,3 +12,9 @@
 5. Structures pass exactly when their shapes match and every pair passes.
 6. A failed comparison reports its worst discrepancy, and says where that really lies.
 7. A comparison takes one pass: no pair is visited twice.
+
+## Other rules
+- An F32 that's compared with an F64 is widened, and the pair's last places are counted in F64s.
+- A report gives an F32 as the F64 of the same value, so 0.1 prints as 0.10000000149011612.
+- An optional, a Box or a Frozen adds no step to a location. A value against none is a mismatch of shapes.
+- A user's `pair_parts` can't fail or use a port.

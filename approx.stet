@@ -1,4 +1,11 @@
-// Approximate equality for floats.
+// Approximate equality for floats, and for structures that contain them.
+//
+// Two finite floats are close if they meet any one of a Tolerance's limits. Structures are close if
+// their shapes match and every pair of floats is close. To cover a type of your own, make it
+// Comparable.
+//
+// Closeness isn't transitive: a can be close to b, and b to c, while a is far from c. So don't
+// sort, group or deduplicate by it.
 
 pub module
 
