@@ -99,6 +99,7 @@ fn worst_item<T: Comparable>(left: [T], right: [T], tolerance: Tolerance) -> Dis
 
   var pairs = Pairs { tolerance }
   for index in 0..left.size {
+    // What has been kept is always the right report for the items so far.
     invariant is_worst_of_first(index, pairs.worst, left, right, tolerance)
 
     pairs.item(index, left[index], right[index])
