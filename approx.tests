@@ -57,6 +57,15 @@ test "the worst pair is the one that needs the tolerance loosened the most" {
   expect worst_location(left, right, Tolerance { absolute: -0.0, relative: 1e-4 }) == "[2]"
 }
 
+test "last places are ranked against the other limits by how many are allowed" {
+  // Each pair is nearest to meeting a different limit. The first is 3 times over the absolute one,
+  // and the second is 16 last places apart.
+  left = [0.0, 1e20]
+  right = [0.03, F64.from_bits(1e20.bits() + 16)]
+  expect worst_location(left, right, Tolerance { ..hundredth, ulps: 4 }) == "[1]"
+  expect worst_location(left, right, Tolerance { ..hundredth, ulps: 8 }) == "[0]"
+}
+
 test "a pair that passes is never reported, however large its difference" {
   expect worst_location([1e9, 1.0], [1.001e9, 1.1], Tolerance { relative: 0.01 }) == "[1]"
 }

@@ -2,6 +2,7 @@
 // that the verdict changes there.
 import approx { Tolerance, is_close }
 import big { Integer }
+import ./counting { floats_between }
 
 const largest = F64.max_value()
 const scale = 1126  // Every finite F64 is a whole number once it's multiplied by 2 to this power.
@@ -9,14 +10,6 @@ const scale = 1126  // Every finite F64 is a whole number once it's multiplied b
 fn scaled(number: F64) -> Integer {
   (fraction, exponent) = number.frexp()
   Integer.from_int(Int(fraction.ldexp(53))).shl(exponent - 53 + scale)
-}
-
-// Counts the floats from zero to this one. There are 2^52 between one power of two and the next.
-fn floats_from_zero(number: F64) -> i128 {
-  if number < 0.0 { return -floats_from_zero(-number) }
-  if number < F64.smallest_normal() { return i128(number.ldexp(1074)) }
-  (fraction, exponent) = number.frexp()
-  i128(exponent + 1021) * (1 << 52) + i128(fraction.ldexp(53))
 }
 
 fn expect_threshold(left: F64, right: F64, enough: Tolerance, too_little: Tolerance) {
@@ -43,7 +36,7 @@ fn expect_true_thresholds(left: F64, right: F64) {
   above = Tolerance { relative: ratio + slack }
   expect_threshold(left, right, above, Tolerance { relative: ratio - slack })
 
-  ulps = u64((floats_from_zero(left) - floats_from_zero(right)).abs())
+  ulps = floats_between(left, right)
   expect_threshold(left, right, Tolerance { ulps }, Tolerance { ulps: ulps - 1 })
 }
 

@@ -1,6 +1,7 @@
 // Compares generated trees with a slow model, which lists every discrepancy and then sorts them.
 // The model is written from the rules alone, and calls nothing in the package.
 import approx { Comparable, Pairs, Tolerance, compare, is_close }
+import ./counting { floats_between }
 
 type Tree = leaf(F64) | row(List<Tree>) | fork(List<Tree>, F64?)
 
@@ -27,12 +28,12 @@ type Twins =
   | uneven_rows(List<Twins>)
   | different_cases
 
-// With few values, many pairs pass and many failures tie. The last-place measure is left to
-// exact.tests.
+// With few values, many pairs pass and many failures tie.
 table Sample    | number: F64 {
   zero          | 0.0
   negative_zero | -0.0
   one           | 1.0
+  just_over_one | 1.0 + 3.0 * F64.epsilon()
   over_one      | 1.25
   negative      | -1.0
   hundred       | 100.0
@@ -46,6 +47,27 @@ table Limit | margin: F64 {
   tight     | 0.01
   loose     | 0.25
   looser    | 1.0
+}
+
+// The larger ones are on a par with the Limits, so that any measure may be the one that decides.
+table UlpsLimit | count: u64 {
+  unused        | 0
+  one           | 1
+  few           | 3
+  tight         | 1 << 45
+  loose         | 1 << 50
+  looser        | 1 << 62
+}
+
+data Limits { absolute: Limit, relative: Limit, ulps: UlpsLimit, nan_matches_nan: Bool = false }
+
+fn Limits.tolerance(self) -> Tolerance {
+  Tolerance {
+    absolute: @absolute.margin,
+    relative: @relative.margin,
+    ulps: @ulps.count,
+    nan_matches_nan: @nan_matches_nan,
+  }
 }
 
 fn grow(twins: Twins) -> (Tree, Tree) {
@@ -83,8 +105,13 @@ fn number_faults(left: F64, right: F64, location: Str, tolerance: Tolerance) -> 
 
   absolute = (left - right).abs()
   relative = absolute / max(left.abs(), right.abs())
-  if absolute <= tolerance.absolute or relative <= tolerance.relative { return [] }
-  excess = min(absolute / tolerance.absolute, relative / tolerance.relative)
+  ulps = floats_between(left, right)
+  if absolute <= tolerance.absolute or relative <= tolerance.relative or ulps <= tolerance.ulps {
+    return []
+  }
+
+  by_margins = min(absolute / tolerance.absolute, relative / tolerance.relative)
+  excess = min(by_margins, F64(ulps) / F64(tolerance.ulps))
   [Fault { location, rank: (2, -excess, -absolute) }]
 }
 
@@ -114,11 +141,9 @@ fn faults(twins: Twins, at: Str, tolerance: Tolerance) -> List<Fault> {
 
 test "the report is the model's worst fault, from either side" (
   twins: List<Twins>,
-  absolute: Limit,
-  relative: Limit,
-  nan_matches_nan: Bool,
+  limits: Limits,
 ) {
-  tolerance = Tolerance { absolute: absolute.margin, relative: relative.margin, nan_matches_nan }
+  tolerance = limits.tolerance()
   (left, right) = grow_all(twins)
   ranked = list_faults(twins, "", tolerance).sorted_by(fault => fault.rank)
 
@@ -127,13 +152,7 @@ test "the report is the model's worst fault, from either side" (
   expect compare(right, left, tolerance)?.location() == ranked.first()?.location
 }
 
-// A long list of twins nearly always has a wrong shape or a NaN, which would hide this ranking.
-test "finite pairs are ranked as the model ranks them" (
-  samples: List<(Sample, Sample)>,
-  absolute: Limit,
-  relative: Limit,
-) {
-  tolerance = Tolerance { absolute: absolute.margin, relative: relative.margin }
+fn expect_the_models_ranking(samples: [(Sample, Sample)], tolerance: Tolerance) {
   twins = samples
     .filter(((left, right)) => left.number.is_finite() and right.number.is_finite())
     .map(((left, right)) => Twins.leaves(left, right))
@@ -141,4 +160,28 @@ test "finite pairs are ranked as the model ranks them" (
   (left, right) = grow_all(twins)
   ranked = list_faults(twins, "", tolerance).sorted_by(fault => fault.rank)
   expect compare(left, right, tolerance)?.location() == ranked.first()?.location
+}
+
+// A long list of twins nearly always has a wrong shape or a NaN, which would hide this ranking.
+test "finite pairs are ranked as the model ranks them" (
+  samples: List<(Sample, Sample)>,
+  limits: Limits,
+) {
+  expect_the_models_ranking(samples, limits.tolerance())
+}
+
+// In a longer list, the widest gap hides the order of all the others.
+test "any two finite pairs are ranked as the model ranks them, under every mix of limits" {
+  limits = Limits {
+    absolute: each(Limit.all),
+    relative: each(Limit.all),
+    ulps: each(UlpsLimit.all),
+  }
+
+  pairs = Sample.all.flat_map(left => Sample.all[..Int(left)].map(right => (left, right)))
+  for first in pairs {
+    for second in pairs {
+      expect_the_models_ranking([first, second], limits.tolerance())
+    }
+  }
 }
