@@ -77,3 +77,63 @@ test "a deep structure is compared in one pass" {
   worst = compare(nested(500, 1.0), nested(500, 2.0), hundredth)
   expect worst?.location() == some("moons[0].".repeat(500) + "mass")
 }
+
+fn report<T: Comparable>(left: T, right: T) -> Text {
+  if compare(left, right, hundredth) is some(worst) { "{worst}" } else { "close" }
+}
+
+// This hands its sequences straight on, so they meet a Pairs that may already hold a discrepancy.
+data Series { label: Text, samples: List<F64>, backlog: Deque<F64>, peak: F64?, is_open: Bool }
+
+Series is Comparable {
+  fn pair_parts(self, other: Series, edit pairs: Pairs) {
+    pairs.part("peak", @peak, other.peak)
+    @samples.pair_parts(other.samples, edit pairs)
+    @backlog.pair_parts(other.backlog, edit pairs)
+    pairs.exact("label", @label, other.label)
+    if @is_open != other.is_open { pairs.mismatch("open: {@is_open}", "{other.is_open}") }
+  }
+}
+
+test "of several wrong shapes, the first that's compared is reported, whatever their kinds" {
+  plain = Series { label: "a", samples: [], backlog: Deque(), peak: none, is_open: false }
+  var series = Series {
+    label: "b",
+    samples: [1.0],
+    backlog: Deque.of([1.0, 2.0]),
+    peak: 1.0,
+    is_open: true,
+  }
+
+  expect report(series, plain) == "at peak: a value vs none"
+  series.peak = none
+  expect report(series, plain) == "1 item vs 0"
+  series.samples.clear()
+  expect report(series, plain) == "2 items vs 0"
+  series.backlog.clear()
+  expect report(series, plain) == "at label: b vs a"
+  series.label = "a"
+  expect report(series, plain) == "open: true vs false"
+  series.is_open = false
+  expect report(series, plain) == "close"
+}
+
+test "a milder discrepancy in a later part doesn't replace a worse one" {
+  plain = Series { label: "a", samples: [0.0], backlog: Deque.of([0.0]), peak: 0.0, is_open: false }
+  series = Series { ..plain, peak: 3.0, samples: [2.0], backlog: Deque.of([1.0]) }
+  expect compare(series, plain, hundredth)?.location() == "peak"
+}
+
+data Stamp { weight: F64 }
+
+Stamp is Comparable {
+  fn pair_parts(self, other: Stamp, edit pairs: Pairs) {
+    pairs.exact("weight", @weight, other.weight)
+  }
+}
+
+test "an exact part goes by ==, and not by the tolerance or by how it prints" {
+  expect report(Stamp { weight: 0.001 }, Stamp { weight: 0.0 }) == "at weight: 0.001 vs 0"
+  expect report(Stamp { weight: -0.0 }, Stamp { weight: 0.0 }) == "close"
+  expect report(Stamp { weight: F64.nan() }, Stamp { weight: F64.nan() }) == "at weight: NaN vs NaN"
+}
