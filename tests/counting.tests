@@ -1,13 +1,24 @@
 // Counts units in the last place from exponents and fractions, where the package reads bits.
 
-pub fn floats_between(left: F64, right: F64) -> u64 {
-  u64((floats_from_zero(left) - floats_from_zero(right)).abs())
+// A format has 2^fraction_bits floats from one power of two to the next, and its smallest normal
+// number is 2^min_exponent.
+pub table Format | fraction_bits: Int | min_exponent: Int {
+  f32            | 23                 | -126
+  f64            | 52                 | -1022
 }
 
-// Counts the floats from zero to this one. There are 2^52 between one power of two and the next.
-fn floats_from_zero(number: F64) -> i128 {
-  if number < 0.0 { return -floats_from_zero(-number) }
-  if number < F64.smallest_normal() { return i128(number.ldexp(1074)) }
+// Both numbers have to be finite floats of that format.
+pub fn floats_between(left: F64, right: F64, format: Format) -> u64 {
+  u64((floats_from_zero(left, format) - floats_from_zero(right, format)).abs())
+}
+
+fn floats_from_zero(number: F64, format: Format) -> i128 {
+  if number < 0.0 { return -floats_from_zero(-number, format) }
+  if number < 1.0.ldexp(format.min_exponent) {
+    return i128(number.ldexp(format.fraction_bits - format.min_exponent))
+  }
+
   (fraction, exponent) = number.frexp()
-  i128(exponent + 1021) * (1 << 52) + i128(fraction.ldexp(53))
+  powers_below = i128(exponent - 1 - format.min_exponent)
+  powers_below * (1 << format.fraction_bits) + i128(fraction.ldexp(format.fraction_bits + 1))
 }

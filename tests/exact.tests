@@ -1,8 +1,8 @@
 // Finds each pair's true distances in big integers, which can't overflow or underflow, and checks
 // that the verdict changes there.
-import approx { Tolerance, is_close }
+import approx { Comparable, Tolerance, is_close }
 import big { Integer }
-import ./counting { floats_between }
+import ./counting { Format, floats_between }
 
 const largest = F64.max_value()
 const scale = 1126  // Every finite F64 is a whole number once it's multiplied by 2 to this power.
@@ -12,43 +12,44 @@ fn scaled(number: F64) -> Integer {
   Integer.from_int(Int(fraction.ldexp(53))).shl(exponent - 53 + scale)
 }
 
-fn expect_threshold(left: F64, right: F64, enough: Tolerance, too_little: Tolerance) {
+fn expect_threshold<T: Comparable>(left: T, right: T, enough: Tolerance, too_little: Tolerance) {
   expect is_close(left, right, enough) and is_close(right, left, enough)
   expect not is_close(left, right, too_little) and not is_close(right, left, too_little)
 }
 
-fn expect_true_thresholds(left: F64, right: F64) {
-  if left == right or not left.is_finite() or not right.is_finite() {
+fn expect_true_thresholds<T: Comparable + Number>(left: T, right: T, format: Format) {
+  (wide_left, wide_right) = (F64(left), F64(right))
+  if left == right or not wide_left.is_finite() or not wide_right.is_finite() {
     expect is_close(left, right, Tolerance { absolute: 1.0, relative: 2.0, ulps: 9 })
       == (left == right)
     return
   }
 
-  difference = scaled(left).sub(scaled(right)).abs()
+  difference = scaled(wide_left).sub(scaled(wide_right)).abs()
   absolute = difference.divide_to_float(scaled(1.0)) else F64.infinity()
   just_under = absolute.nextafter(0.0)
   expect_threshold(left, right, Tolerance { absolute }, Tolerance { absolute: just_under })
 
   // The difference and the ratio are each rounded, so this threshold is known to 2 parts in 2^52.
-  magnitude = scaled(max(left.abs(), right.abs()))
+  magnitude = scaled(max(wide_left.abs(), wide_right.abs()))
   ratio = difference.divide_to_float(magnitude) else panic("the ratio is at most 2")
   slack = ratio * 2.0 * F64.epsilon()
   above = Tolerance { relative: ratio + slack }
   expect_threshold(left, right, above, Tolerance { relative: ratio - slack })
 
-  ulps = floats_between(left, right)
+  ulps = floats_between(wide_left, wide_right, format)
   expect_threshold(left, right, Tolerance { ulps }, Tolerance { ulps: ulps - 1 })
 }
 
-test "any two floats" (left: F64, right: F64) { expect_true_thresholds(left, right) }
+test "any two floats" (left: F64, right: F64) { expect_true_thresholds(left, right, :f64) }
 
 test "any two bit patterns" (left: u64, right: u64) {
-  expect_true_thresholds(F64.from_bits(left), F64.from_bits(right))
+  expect_true_thresholds(F64.from_bits(left), F64.from_bits(right), :f64)
 }
 
 test "floats of nearly the same magnitude" (bits: u64, steps: u32, is_opposite: Bool) {
   nearby = F64.from_bits(bits +% u64(steps))
-  expect_true_thresholds(F64.from_bits(bits), if is_opposite { -nearby } else { nearby })
+  expect_true_thresholds(F64.from_bits(bits), if is_opposite { -nearby } else { nearby }, :f64)
 }
 
 test "every pair of the floats at the edges of the range" {
@@ -57,6 +58,37 @@ test "every pair of the floats at the edges of the range" {
     .flat_map(edge => [edge, -edge].list())
 
   for left in edges {
-    for right in edges { expect_true_thresholds(left, right) }
+    for right in edges { expect_true_thresholds(left, right, :f64) }
+  }
+}
+
+// A ratio that underflowed would meet a relative limit of zero. These have the smallest ratios.
+test "the neighbors of every power of two" {
+  for exponent in -1074..=1023 {
+    power = 1.0.ldexp(exponent)
+    expect_true_thresholds(power.nextafter(0.0), power, :f64)
+    expect_true_thresholds(-power, -power.nextafter(F64.infinity()), :f64)
+  }
+}
+
+test "any two F32s" (left: F32, right: F32) { expect_true_thresholds(left, right, :f32) }
+
+test "any two bit patterns of F32s" (left: u32, right: u32) {
+  expect_true_thresholds(F32.from_bits(left), F32.from_bits(right), :f32)
+}
+
+test "F32s of nearly the same magnitude" (bits: u32, steps: u16, is_opposite: Bool) {
+  nearby = F32.from_bits(bits +% u32(steps))
+  expect_true_thresholds(F32.from_bits(bits), if is_opposite { -nearby } else { nearby }, :f32)
+}
+
+test "every pair of the F32s at the edges of their range" {
+  top = F32.max_value()
+  edges = [F32(0.0), F32(1e-45), F32.smallest_normal(), F32(1.0), top / 2.0, top]
+    .flat_map(edge => [edge.nextafter(0.0), edge, edge.nextafter(F32.infinity())].list())
+    .flat_map(edge => [edge, -edge].list())
+
+  for left in edges {
+    for right in edges { expect_true_thresholds(left, right, :f32) }
   }
 }

@@ -105,7 +105,7 @@ fn number_faults(left: F64, right: F64, location: Str, tolerance: Tolerance) -> 
 
   absolute = (left - right).abs()
   relative = absolute / max(left.abs(), right.abs())
-  ulps = floats_between(left, right)
+  ulps = floats_between(left, right, :f64)
   if absolute <= tolerance.absolute or relative <= tolerance.relative or ulps <= tolerance.ulps {
     return []
   }
