@@ -1,3 +1,6 @@
+import sim
+import tasks
+
 const nan = F64.nan()
 const infinity = F64.infinity()
 const hundredth = Tolerance { absolute: 0.01 }
@@ -15,6 +18,25 @@ test "a report gives both floats, and how far apart they are" {
     == "2 vs 1 (absolute 1, relative 0.5, ulps 8388608)"
 
   expect report(compare(nan, -infinity, hundredth)) == "NaN vs -Infinity"
+}
+
+test "an F32 is reported as the F64 of the same value" {
+  expect report(compare(F32(0.1), F32.infinity(), hundredth)) == "0.10000000149011612 vs Infinity"
+}
+
+test "an F32 against an F64 is widened, and their last places are counted in F64s" {
+  narrow = F32(1.0)
+  wide: F64 = 1.0 + F64(F32.epsilon())
+  expect is_close(narrow, wide, Tolerance { ulps: 1 << 29 })
+  expect not is_close(narrow, wide, Tolerance { ulps: (1 << 29) - 1 })
+  expect not is_close(wide, narrow, Tolerance { ulps: (1 << 29) - 1 })
+}
+
+test "a negative or NaN limit panics" {
+  limit = each(-5e-324, nan)
+  sim.allow_panics(2)
+  expect tasks.isolated(() => Tolerance { absolute: limit }) fails tasks.StopReport { .. }
+  expect tasks.isolated(() => Tolerance { relative: limit }) fails tasks.StopReport { .. }
 }
 
 test "check fails with the discrepancy" {
@@ -84,6 +106,17 @@ test "ties go to the larger absolute difference, and then to the first" {
   expect worst_location([0.0, 0.0], [1e10, 1e20], Tolerance { absolute: 1e-300 }) == "[1]"
   expect worst_location([0.0, 1.0, 2.0], [0.0, 2.0, 1.0], hundredth) == "[1]"
   expect worst_location([0.0, 0.0], [infinity, nan], hundredth) == "[0]"
+}
+
+test "a difference that overflows ranks as infinite, unless another limit is missed by less" {
+  top = F64.max_value()
+  left = [top, top * 0.75, top]
+  right = [0.0, -top * 0.75, -top]
+  expect worst_location(left, right, Tolerance { absolute: 1e300 }) == "[1]"
+  expect worst_location([top, 1e301], [-top / 2.0, -1e301], Tolerance {
+    absolute: 1.0,
+    relative: 0.5,
+  }) == "[1]"
 }
 
 test "a deque is compared from its front" {
