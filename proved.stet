@@ -1,7 +1,11 @@
-// The laws of closeness, stated about the functions that users call. This file is only here for its
-// proofs, and the package's users can't import it.
+// The laws of closeness, stated about the functions that users call. This file and its parts are
+// only here for their proofs, and the package's users can't import them.
+
+part proofs/limits
+
 import ./approx { Comparable, Margin, Pairs, Tolerance, compare, is_close }
 import ./discrepancy { is_worse }
+import ./floats { gap_between }
 
 // Whether `loose` allows at least as much as `tight` in every way.
 spec fn is_looser(loose: Tolerance, tight: Tolerance) -> Bool {
@@ -65,22 +69,6 @@ pub proof fn any_one_tolerance_is_enough(a: F64, b: F64, c: F32, d: F32, toleran
     is_close(c, d, tolerance)
       == (is_close(c, d, absolute) or is_close(c, d, relative) or is_close(c, d, ulps))
   }
-}
-
-// The laws above would all hold if closeness were just `==`, or accepted any two finite floats.
-// This one says where the line is. tests/exact.tests covers last places and overflow.
-pub proof fn the_limits_mean_what_they_say(
-  low: F64,
-  high: F64,
-  absolute: Margin,
-  relative: Margin,
-) {
-  require low < high, (high - low).is_finite()
-
-  spec difference = high - low
-
-  claim is_close(low, high, Tolerance { absolute, relative })
-    == (difference <= absolute or difference / max(low.abs(), high.abs()) <= relative)
 }
 
 pub proof fn lists_pass_when_every_pair_does(a: List<F64>, b: List<F64>, tolerance: Tolerance) {
