@@ -1,5 +1,7 @@
 // What a failed comparison reports, and which of two discrepancies is the worse.
 
+part proofs/order
+
 import ./floats { Binary, Gap, Tolerance }
 
 // The way in which two corresponding parts fail to match. F32s are reported as F64s, which hold

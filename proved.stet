@@ -1,10 +1,12 @@
 // The laws of closeness, stated about the functions that users call. This file and its parts are
 // only here for their proofs, and the package's users can't import them.
 
-part proofs/limits
+part proofs/limits, proofs/ranking
 
-import ./approx { Comparable, Margin, Pairs, Tolerance, compare, is_close }
-import ./discrepancy { is_worse }
+import ./approx {
+  Comparable, Difference, Discrepancy, Margin, Pairs, Step, Tolerance, compare, is_close,
+}
+import ./discrepancy { is_graded, is_worse, outranks }
 import ./floats { gap_between }
 
 // Whether `loose` allows at least as much as `tight` in every way.
