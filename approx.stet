@@ -108,6 +108,27 @@ fn worst_item<T: Comparable>(left: [T], right: [T], tolerance: Tolerance) -> Dis
   pairs.worst
 }
 
+// A deque's items may wrap around its storage, so they can't be passed as one slice.
+fn worst_deque_item<T: Comparable>(
+  left: Deque<T>,
+  right: Deque<T>,
+  tolerance: Tolerance,
+) -> Discrepancy? {
+  require left.size == right.size
+
+  claim is_worst_of_first(left.size, result, left.items(), right.items(), tolerance)
+
+  var pairs = Pairs { tolerance }
+  for index in 0..left.size {
+    // As in `worst_item`.
+    invariant is_worst_of_first(index, pairs.worst, left.items(), right.items(), tolerance)
+
+    pairs.item(index, left[index], right[index])
+  }
+
+  pairs.worst
+}
+
 // Whether `kept` is the right report for the first `count` items. It's none if they're all close.
 // Otherwise it comes from one of them, says which, and is as bad as any.
 spec fn is_worst_of_first<T: Comparable>(
@@ -154,10 +175,10 @@ pub Array<T: Comparable, n> is Comparable {
 pub Deque<T: Comparable> is Comparable {
   fn pair_parts(self, other: Deque<T>, edit pairs: Pairs) {
     if @size != other.size {
-      return pairs.note(discrepancy.between_sizes(@size, other.size))
+      pairs.note(discrepancy.between_sizes(@size, other.size))
+    } else if worst_deque_item(self, other, pairs.tolerance) is some(found) {
+      pairs.note(found)
     }
-
-    for index in 0..@size { pairs.item(index, self[index], other[index]) }
   }
 }
 
