@@ -60,12 +60,11 @@ pub proof fn no_pair_outranks_the_report(
     floats_are_graded(a[at], b[at], 0.0, 0.0, tolerance)
     prove every i in 0..a.size {
       if compare(a[i], b[i], tolerance) is some(each) { is_graded(each, tolerance) }
-    } by {
-      floats_are_graded(a[i], b[i], 0.0, 0.0, tolerance)
     }
 
+    // The report is one of those, with a step added.
     prove is_graded(worst, tolerance)
-    discrepancy.is_worse_is_that_order(found, worst, tolerance)
+    discrepancy.is_worse_is_that_order(found, worst, tolerance)  // This links the two orders.
   }
 }
 
@@ -111,6 +110,7 @@ pub proof fn the_reported_difference_is_enough(
         gap.absolute / absolute >= worst_gap.absolute / absolute
       }
 
+      // A wider gap would need at least as much loosening, and would win a tie.
       prove gap.absolute <= worst_gap.absolute
     }
   }
