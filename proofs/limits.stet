@@ -55,6 +55,7 @@ pub proof fn ulps_count_steps(low: F64, high: F64, steps: u64) {
   require low.is_finite(), high.is_finite(), low < high
 
   claim (gap_between(low, high).ulps <= steps) == (high <= stepped_up(low, steps))
+  claim gap_between(high, low).ulps == gap_between(low, high).ulps
   decreases steps
 
   next = low.nextafter(F64.infinity())
@@ -65,6 +66,7 @@ pub proof fn ulps_count_f32_steps(low: F32, high: F32, steps: u64) {
   require low.is_finite(), high.is_finite(), low < high
 
   claim (gap_between(low, high).ulps <= steps) == (high <= stepped_up_f32(low, steps))
+  claim gap_between(high, low).ulps == gap_between(low, high).ulps
   decreases steps
 
   next = low.nextafter(F32.infinity())
