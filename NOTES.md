@@ -18,3 +18,4 @@
 - A report gives an F32 as the F64 of the same value, so 0.1 prints as 0.10000000149011612.
 - An optional, a Box or a Frozen adds no step to a location. A value against none is a mismatch of shapes.
 - A user's `pair_parts` can't fail or use a port.
+- An exact part goes by `==` alone, so a NaN in one matches nothing, even with `nan_matches_nan`.

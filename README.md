@@ -79,25 +79,42 @@ A `Discrepancy` prints as one line. `location()` says where it is as text, and `
 
 1. `:sizes(left, right)` or `:mismatch(left, right)`: the shapes differ, or an exact part does. The items of sequences of different sizes aren't compared.
 2. `:not_finite(left, right)`: an infinity or a NaN has no match.
-3. `:too_far(left, right, gap)`: finite floats meet no limit, and `gap` has their distance by each measure. The worst of these is the one that would need the whole tolerance multiplied by the most to pass. Ties go to the larger absolute difference, which also decides when every limit is zero. A difference that overflows counts as infinite.
+3. `:too_far(left, right, gap)`: finite floats meet no limit, and `gap` has their distance by each measure. The worst of these is the one that would need the whole tolerance multiplied by the most to pass. Ties go to the larger absolute difference, which also decides when every limit is zero. The multiple is rounded to an F64, and a difference or a multiple that overflows counts as infinite.
 
 Any tie that's left goes to the first pair that was compared.
 
 ## What's proved
-The laws are in proved.stet. For all F64s and all F32s, and every tolerance:
+The laws are in proved.stet and proofs/.
+
+**Two floats.** For all F64s and all F32s, and every tolerance:
 - Swapping the sides never changes the verdict, and loosening a tolerance never turns a pass into a failure.
 - Equal floats are close, including the two zeros. An infinity matches only itself, and NaN matches only NaN, exactly when that's requested.
-- Finite floats pass exactly when they'd pass under one of the three limits alone.
+- Unequal finite floats pass exactly when their rounded difference or ratio is within its limit, or `ulps` calls of `nextafter` are enough to get from one to the other. Where the difference overflows, the ratio is that of their halves.
+- A report gives the two floats, each on its own side, and those same three distances.
+- For F64s, a relative limit under 1 never by itself accepts opposite signs, or zero against another number.
 
-For F64s whose difference doesn't overflow, the absolute and relative limits mean what the table says.
+**Containers.** For items of any type, and so for any nesting, as long as the comparison returns:
+- A list, a slice, an array or a deque passes exactly when the sizes match and every pair passes. Otherwise the report gives the two sizes, or else it's a failing pair's report with that pair's index in front, and no other pair's ranks above it.
+- An optional, a `Box` or a `Frozen` gets the report of what it holds. None matches only none.
+- `is_close`, `compare` and `check` agree.
 
-For structures:
-- A list of F64s, or a list of such lists, passes exactly when the sizes match and every pair passes. The same is proved of one sample variant that uses `part`, `exact` and `mismatch`.
-- For lists of F64s, swapping and loosening are as safe as for single floats. If the sizes match, the report leads to the pair that it describes, and no other pair ranks above it.
+For lists of F64s, swapping and loosening are also proved to be as safe as for single floats. One sample variant, which uses `part`, `exact` and `mismatch`, is proved to pass exactly when its cases and parts match. Nothing is proved of your own `pair_parts`.
+
+**Ranking.** Two discrepancies of any kinds rank in the order given above. For lists of F64s, it's also proved that no pair outranks the report in that order, and so:
+- A finite gap is never reported while a finite float is paired with a NaN or an infinity.
+- If `absolute` is the only limit, and the report is of a finite gap, raising the limit to that difference makes every pair pass.
+
+**One pass.** A list, slice, array or deque of F64s has no more pairs judged than it has items. The same goes for a single float, for one inside an optional, a `Box` and a `Frozen`, and for the floats of the sample variant.
 
 No index, sum or conversion in the package can fail. A structure that's nested deeply enough can still overflow the stack.
 
 ## What's only tested
-- Counting units in the last place, and the ratio where the difference overflows. All three measures of F64s are checked against big integers. F32s are checked by stepping from one to the next, and by examples.
-- That the ranking is the one described above, and reports on nested structures. Both are checked against a slow model on generated trees, apart from ranking by `ulps`, which has examples.
-- The other containers, the text of a report, and taking one pass.
+- That the rounded ratio is close to the true one, even where the difference overflows. All three measures are checked against exact arithmetic, for F64s and F32s.
+- That the ratio of unequal floats is never zero. So it's only tested that `Tolerance {}` asks for equality, and that a `relative` left at zero accepts nothing more.
+- That a tie goes to the first pair, and that the multiple by which a gap is ranked is never NaN.
+- Which part of a record or a variant is reported, and under what name. That's checked against a slow model on generated trees, and by examples.
+- One pass through nested containers, by nesting each kind 200 deep.
+- The text of a report and of a location, and comparing an F32 with an F64.
+
+## What's checked at run time
+That a limit isn't negative or NaN, wherever your code builds a `Tolerance` from a number that the compiler can't show to be valid.
