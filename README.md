@@ -106,6 +106,8 @@ For lists of F64s, swapping and loosening are also proved to be as safe as for s
 
 **One pass.** A list, slice, array or deque of F64s has no more pairs judged than it has items. The same goes for a single float, for one inside an optional, a `Box` and a `Frozen`, and for the floats of the sample variant.
 
+The claims about arrays are proved at a few sample sizes. An array of any size runs the same code as a slice, whose claims cover every size.
+
 No index, sum or conversion in the package can fail. A structure that's nested deeply enough can still overflow the stack.
 
 ## What's only tested
