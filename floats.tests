@@ -18,6 +18,13 @@ test "a relative tolerance goes by the larger magnitude" {
   expect not is_close(0.0, sign * 1e-300, Tolerance { relative: 0.999 })
 }
 
+// As F64s too, 0.4 is exactly four times 0.1. But their difference has to be rounded up.
+test "a relative tolerance includes its limit, even if the difference is rounded" {
+  expect 0.1 * 4.0 == 0.4 and 0.4 / 4.0 == 0.1
+  expect is_close(0.1, 0.4, Tolerance { relative: 0.75 })
+  expect gap_between(0.1, 0.4).relative == 0.75
+}
+
 test "units in the last place are counted across powers of two, and across zero" {
   expect is_close(0.1 + 0.2, 0.3, Tolerance { ulps: 1 })
   expect gap_between(1.0.nextafter(0.0), 1.0.nextafter(2.0)).ulps == 2
