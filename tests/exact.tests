@@ -12,6 +12,16 @@ fn scaled(number: F64) -> Integer {
   Integer.from_int(Int(fraction.ldexp(53))).shl(exponent - 53 + scale)
 }
 
+// Returns the F64s on each side of a quotient. They're both the quotient itself if it's an F64.
+fn floats_around(dividend: Integer, divisor: Integer) -> (F64, F64) {
+  nearest = dividend.divide_to_float(divisor) else panic("a ratio is at most 2")
+  match scaled(nearest).mul(divisor).compare(dividend.shl(scale)).sign() {
+    0 => (nearest, nearest)
+    1 => (nearest.nextafter(0.0), nearest)
+    else => (nearest, nearest.nextafter(F64.infinity()))
+  }
+}
+
 fn expect_threshold<T: Comparable>(left: T, right: T, enough: Tolerance, too_little: Tolerance) {
   expect is_close(left, right, enough) and is_close(right, left, enough)
   expect not is_close(left, right, too_little) and not is_close(right, left, too_little)
@@ -30,12 +40,11 @@ fn expect_true_thresholds<T: Comparable + Number>(left: T, right: T, format: For
   just_under = absolute.nextafter(0.0)
   expect_threshold(left, right, Tolerance { absolute }, Tolerance { absolute: just_under })
 
-  // The difference and the ratio are each rounded, so this threshold is known to 2 parts in 2^52.
-  magnitude = scaled(max(wide_left.abs(), wide_right.abs()))
-  ratio = difference.divide_to_float(magnitude) else panic("the ratio is at most 2")
-  slack = ratio * 2.0 * F64.epsilon()
-  above = Tolerance { relative: ratio + slack }
-  expect_threshold(left, right, above, Tolerance { relative: ratio - slack })
+  // A limit that the pair truly meets has to pass. If the ratio lies between two F64s, it may be
+  // rounded down to the lower one, but no further.
+  (below, above) = floats_around(difference, scaled(max(wide_left.abs(), wide_right.abs())))
+  too_little = Tolerance { relative: below.nextafter(0.0) }
+  expect_threshold(left, right, Tolerance { relative: above }, too_little)
 
   ulps = floats_between(wide_left, wide_right, format)
   expect_threshold(left, right, Tolerance { ulps }, Tolerance { ulps: ulps - 1 })
@@ -50,6 +59,23 @@ test "any two bit patterns" (left: u64, right: u64) {
 test "floats of nearly the same magnitude" (bits: u64, steps: u32, is_opposite: Bool) {
   nearby = F64.from_bits(bits +% u64(steps))
   expect_true_thresholds(F64.from_bits(bits), if is_opposite { -nearby } else { nearby }, :f64)
+}
+
+// Their difference often has to be rounded, and each of them still has a say in the ratio.
+test "floats that are a few powers of two apart" (bits: u64, steps: u32, is_opposite: Bool) {
+  number = F64.from_bits(bits)
+  nearby = F64.from_bits(bits +% u64(steps))
+  for halvings in 1..=8 {
+    smaller = nearby.ldexp(-halvings)
+    expect_true_thresholds(number, if is_opposite { -smaller } else { smaller }, :f64)
+  }
+}
+
+test "every pair of tenths from -4 to 4" {
+  tenths = List.filled_by(81, index => F64(index - 40) / 10.0)
+  for index, left in tenths {
+    for right in tenths[..index] { expect_true_thresholds(left, right, :f64) }
+  }
 }
 
 test "every pair of the floats at the edges of the range" {
