@@ -1,11 +1,11 @@
 # Notes
 
 ## Open questions about the spec
-- **Is a tolerance met in exact arithmetic, or after rounding?** The spec doesn't say. Here the difference and the ratio are rounded to the nearest F64 first, so 7 and 10 meet a relative tolerance of 0.3, though the F64 written as 0.3 is just under three tenths.
+- **Is a tolerance met in exact arithmetic, or after rounding?** The spec doesn't say. Here a pair that meets it exactly always passes, and one that misses by less than the limit's last place may too. So 7 and 10 meet a relative tolerance of 0.3, though the F64 written as 0.3 is just under three tenths, and 1 and -1e-20 meet an absolute one of 1. Exact arithmetic would refuse both.
 - **Does "floats" include F32?** Taken as yes. An F32's last place is its own, and not that of the F64 that it widens to.
 
 ## Rules that must always hold
-1. Two finite floats are close exactly when they meet at least one tolerance: absolute, relative to the larger magnitude, or in units in the last place. Overflow and underflow don't change that.
+1. Two finite floats are close exactly when they meet at least one tolerance: absolute, relative to the larger magnitude, or in units in the last place. Overflow and underflow don't change that, and rounding never refuses a pair that meets one.
 2. Swapping the two sides never changes the verdict.
 3. Loosening a tolerance never turns a pass into a failure, even near overflow.
 4. The two zeros are equal, an infinity matches only itself, and NaN matches only another NaN, and only on request.

@@ -36,7 +36,7 @@ Two finite floats are close if they meet **any one** of the limits. Each is zero
 - The two zeros are equal. An infinity matches only itself, whatever the limits. NaN matches nothing, unless you set `nan_matches_nan: true`, and then it matches only NaN.
 - **Closeness isn't transitive.** Within 1.0, 0 is close to 1 and 1 is close to 2, but 0 isn't close to 2. So don't sort, group or deduplicate by it. For the same reason, a solver whose steps are each close to the last can still be far from its answer.
 - Any number but zero is at a relative distance of 1 from zero, so set `absolute` too if a result may be zero.
-- The difference and the ratio are rounded to F64s before they meet their limits. The ratio is right even where the difference overflows.
+- A pair that meets a limit in exact arithmetic always passes, even where its difference overflows. The difference and the ratio are rounded to F64s, so a pair that misses by less than the limit's last place may pass too.
 - A limit can be infinite, but a negative or NaN one panics. For one that comes from input, `approx.Margin.of(x)` returns none instead.
 
 ## Your own types
@@ -89,7 +89,7 @@ The laws are in proved.stet and proofs/.
 **Two floats.** For all F64s and all F32s, and every tolerance:
 - Swapping the sides never changes the verdict, and loosening a tolerance never turns a pass into a failure.
 - Equal floats are close, including the two zeros. An infinity matches only itself, and NaN matches only NaN, exactly when that's requested.
-- Unequal finite floats pass exactly when their rounded difference or ratio is within its limit, or `ulps` calls of `nextafter` are enough to get from one to the other. Where the difference overflows, the ratio is that of their halves.
+- Unequal finite floats pass exactly when their rounded difference or ratio is within its limit, or `ulps` calls of `nextafter` are enough to get from one to the other.
 - A report gives the two floats, each on its own side, and those same three distances.
 - For F64s, a relative limit under 1 never by itself accepts opposite signs, or zero against another number.
 
@@ -111,7 +111,7 @@ The claims about arrays are proved at a few sample sizes. An array of any size r
 No index, sum or conversion in the package can fail. A structure that's nested deeply enough can still overflow the stack.
 
 ## What's only tested
-- That the rounded ratio is close to the true one, even where the difference overflows. All three measures are checked against exact arithmetic, for F64s and F32s.
+- That the rounded ratio is the true one or an F64 next to it, and so that a pair which meets the relative limit always passes. The claims only give its formula. All three measures are checked against exact arithmetic, for F64s and F32s.
 - That the ratio of unequal floats is never zero. So it's only tested that `Tolerance {}` asks for equality, and that a `relative` left at zero accepts nothing more.
 - That a tie goes to the first pair, and that the multiple by which a gap is ranked is never NaN.
 - Which part of a record or a variant is reported, and under what name. That's checked against a slow model on generated trees, and by examples.

@@ -68,13 +68,18 @@ pub fn gap_between<T: Binary>(left: T, right: T) -> Gap {
   }
 }
 
+// Returns the true ratio if that's an F64, and otherwise one of the two F64s around it. So a pair
+// that meets a limit is never rounded past it.
 fn relative_difference(low: F64, high: F64) -> F64 {
-  magnitude = max(low.abs(), high.abs())
-  difference = high - low
-  if difference.is_finite() { return difference / magnitude }
+  (smaller, larger) = if low.abs() < high.abs() { (low, high) } else { (high, low) }
+  difference = larger - smaller
+  is_exact = larger - difference == smaller
+  if is_exact { return difference / larger }
 
-  // The difference only overflows if both numbers are huge, and then halving them is exact.
-  (high / 2.0 - low / 2.0) / (magnitude / 2.0)
+  // Dividing a difference that was rounded, or that overflowed, would carry its error along. That
+  // only happens to ratios from 1/2 to 2. For any F64 in that range, `1 - limit` is an F64 too, so
+  // neither of the roundings here can cross a limit.
+  1.0 - smaller / larger
 }
 
 // Numbers the floats in order, so that neighbors differ by 1 and both zeros are at 0.

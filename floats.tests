@@ -25,6 +25,13 @@ test "a relative tolerance includes its limit, even if the difference is rounded
   expect gap_between(0.1, 0.4).relative == 0.75
 }
 
+// Neither a share such as 0.82 nor the ratio is an F64, so both have to round to the same one.
+test "a whole percentage meets the relative tolerance that's written for it" {
+  for percent in 1..=200 {
+    expect is_close(100.0, F64(100 - percent), Tolerance { relative: F64(percent) / 100.0 })
+  }
+}
+
 test "units in the last place are counted across powers of two, and across zero" {
   expect is_close(0.1 + 0.2, 0.3, Tolerance { ulps: 1 })
   expect gap_between(1.0.nextafter(0.0), 1.0.nextafter(2.0)).ulps == 2

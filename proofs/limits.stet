@@ -26,14 +26,14 @@ spec fn meets_a_margin(low: F64, high: F64, tolerance: Tolerance) -> Bool {
   high - low <= tolerance.absolute or ratio(low, high) <= tolerance.relative
 }
 
-// The difference as a share of the larger magnitude. If the difference overflows, this is worked
-// out at half the scale.
+// The difference as a share of the larger magnitude. If the difference isn't an F64, this is what's
+// left of 1 after the smaller number's share. tests/exact.tests checks it against the true ratio.
 spec fn ratio(low: F64, high: F64) -> F64 {
-  magnitude = max(low.abs(), high.abs())
-  if (high - low).is_finite() {
-    (high - low) / magnitude
+  (smaller, larger) = if low.abs() < high.abs() { (low, high) } else { (high, low) }
+  if larger - (larger - smaller) == smaller {
+    (larger - smaller) / larger
   } else {
-    (high / 2.0 - low / 2.0) / (magnitude / 2.0)
+    1.0 - smaller / larger
   }
 }
 
@@ -80,20 +80,18 @@ pub proof fn a_wrong_sign_is_never_relatively_close(low: F64, high: F64, relativ
   claim not is_close(low, high, Tolerance { relative })
 
   if low.is_finite() and high.is_finite() {
-    magnitude = max(low.abs(), high.abs())
-    prove high - low >= high - 0.0 and high - low >= 0.0 - low
-    prove high - low >= magnitude
-    prove magnitude / magnitude == 1.0
-    prove (high - low) / magnitude >= magnitude / magnitude
-    if not (high - low).is_finite() {
-      prove magnitude >= 1.0
-      prove magnitude / 2.0 >= 0.5
-      prove high / 2.0 - low / 2.0 >= high / 2.0 - 0.0 and high / 2.0 - low / 2.0 >= 0.0 - low / 2.0
-      prove (-low) / 2.0 == -(low / 2.0)
-      prove high / 2.0 - low / 2.0 >= magnitude / 2.0
-      prove (high / 2.0 - low / 2.0) / (magnitude / 2.0) >= (magnitude / 2.0) / (magnitude / 2.0)
+    (smaller, larger) = if low.abs() < high.abs() { (low, high) } else { (high, low) }
+    prove larger / larger == 1.0
+    if larger > 0.0 {
+      prove larger - smaller >= larger - 0.0
+      prove (larger - smaller) / larger >= larger / larger
+    } else {
+      prove larger - smaller <= larger - 0.0
+      prove (larger - smaller) / larger >= larger / larger
     }
 
+    prove smaller / larger <= 0.0
+    prove 1.0 - smaller / larger >= 1.0 - 0.0
     prove ratio(low, high) >= 1.0
   }
 }
