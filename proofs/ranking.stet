@@ -83,6 +83,15 @@ pub proof fn a_finite_gap_never_hides_a_nan(
   no_pair_outranks_the_report(a, b, at, tolerance)
 }
 
+// A report never gives a distance that the tolerance allows.
+pub proof fn a_reported_gap_misses_every_limit(a: F64, b: F64, tolerance: Tolerance) {
+  claim if compare(a, b, tolerance) is some(found) and found.difference is :too_far(_, _, gap) {
+    gap.absolute > tolerance.absolute
+      and not (gap.relative <= tolerance.relative)
+      and gap.ulps > tolerance.ulps
+  }
+}
+
 // Someone who raises an absolute limit to the difference in the report gets a pass.
 pub proof fn the_reported_difference_is_enough(
   a: List<F64>,
@@ -90,20 +99,24 @@ pub proof fn the_reported_difference_is_enough(
   at: Size,
   absolute: Margin,
   raised: Margin,
+  nan_matches_nan: Bool,
 ) {
   require at < a.size, a.size == b.size
 
-  claim if compare(a, b, Tolerance { absolute }) is some(worst)
+  spec tolerance = Tolerance { absolute, nan_matches_nan }
+
+  claim if compare(a, b, tolerance) is some(worst)
       and worst.difference is :too_far(_, _, gap)
       and raised >= gap.absolute {
-    is_close(a[at], b[at], Tolerance { absolute: raised })
+    is_close(a[at], b[at], Tolerance { absolute: raised, nan_matches_nan })
   }
 
-  no_pair_outranks_the_report(a, b, at, Tolerance { absolute })
-  if compare(a[at], b[at], Tolerance { absolute }) is some(found)
-      and compare(a, b, Tolerance { absolute }) is some(worst) {
-    the_report_leads_to_its_pair(a, b, Tolerance { absolute })
+  no_pair_outranks_the_report(a, b, at, tolerance)
+  if compare(a[at], b[at], tolerance) is some(found) and compare(a, b, tolerance) is some(worst) {
+    the_report_leads_to_its_pair(a, b, tolerance)
     if found.difference is :too_far(_, _, gap) and worst.difference is :too_far(_, _, worst_gap) {
+      a_reported_gap_misses_every_limit(a[at], b[at], tolerance)
+      if worst.path() is [:item(i)] { a_reported_gap_misses_every_limit(a[i], b[i], tolerance) }
       prove gap.absolute > absolute
       prove worst_gap.absolute > absolute
       prove if absolute > 0.0 and gap.absolute > worst_gap.absolute {
