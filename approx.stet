@@ -35,7 +35,7 @@ pub fn is_close<T: Comparable>(left: T, right: T, tolerance: Tolerance) -> Bool 
 }
 
 // Fails with the worst discrepancy unless the two values are close. In a test, that fails the test
-// and prints the discrepancy.
+// and prints the discrepancy's fields, beginning with the steps that lead to it.
 pub fn check<T: Comparable>(left: T, right: T, tolerance: Tolerance) fails Discrepancy {
   if compare(left, right, tolerance) is some(worst) { fail worst }
 }
@@ -143,6 +143,7 @@ spec fn is_worst_of_first<T: Comparable>(
   worst = kept else return every i in 0..count { is_close(left[i], right[i], tolerance) }
   (any i in 0..count {
     compare(left[i], right[i], tolerance) is some(found)
+      and discrepancy.inside(:item(i), found) returns _
       and identical(worst, discrepancy.inside(:item(i), found))
   })
     and every i in 0..count {

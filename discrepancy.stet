@@ -43,28 +43,30 @@ data Severity {
 
 Severity is Ordered
 
+// A failed test prints these fields, and may cut them short. So the steps come first, in the order
+// in which a reader would follow them.
 pub type Discrepancy {
+  // A step is put in front as the comparison returns from each level. That way, parts that match
+  // cost nothing to locate.
+  steps: Deque<Step> = Deque(),
   pub readonly difference: Difference,
   severity: Severity,
-  // A step is added as the comparison returns from each level, so the innermost comes first. That
-  // way, parts that match cost nothing to locate.
-  steps_outward: List<Step> = [],
 }
 
 pub Discrepancy is Shown {
   fn text(self) -> Text {
-    if @steps_outward.is_empty() { "{@difference}" } else { "at {@location()}: {@difference}" }
+    if @steps.is_empty() { "{@difference}" } else { "at {@location()}: {@difference}" }
   }
 }
 
 // Returns the steps that lead to the discrepancy from the values that were compared.
-pub fn Discrepancy.path(self) -> List<Step> { @steps_outward.reversed() }
+pub fn Discrepancy.path(self) -> List<Step> { @steps.into_list() }
 
 // Returns the path as it would be written in code, such as "bodies[2].mass". It's empty if the
 // discrepancy is between the compared values themselves.
 pub fn Discrepancy.location(self) -> Text {
   var location = ""
-  for step in reverse @steps_outward {
+  for step in @steps {
     match step {
       :part(name) => location.add(if location.is_empty() { name } else { ".{name}" })
       :item(index) => location.add("[{index}]")
@@ -76,7 +78,7 @@ pub fn Discrepancy.location(self) -> Text {
 
 // Returns the discrepancy as it's seen from one level further out.
 pub fn inside(take step: Step, take found: Discrepancy) -> Discrepancy {
-  found.steps_outward.push(step)
+  found.steps.push_front(step)
   found
 }
 
