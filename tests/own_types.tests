@@ -137,3 +137,26 @@ test "an exact part goes by ==, and not by the tolerance or by how it prints" {
   expect report(Stamp { weight: -0.0 }, Stamp { weight: 0.0 }) == "close"
   expect report(Stamp { weight: F64.nan() }, Stamp { weight: F64.nan() }) == "at weight: NaN vs NaN"
 }
+
+// Its part's name comes from data, as it would for the entries of a map.
+data Note { key: Text = "key", body: Text = "", style: Text = "" }
+
+Note is Comparable {
+  fn pair_parts(self, other: Note, edit pairs: Pairs) {
+    pairs.exact(@key, @body, other.body)
+    if @style != other.style { pairs.mismatch(@style, other.style) }
+  }
+}
+
+test "a report is one line, whatever text is in it" {
+  ending = each("\n", "\r\n", "\r", "\u{b}", "\u{c}", "\u{85}", "\u{2028}", "\u{2029}", "\u{1b}[E")
+  odd = "a{ending}b"
+  (left, right) = each(
+    (Note { body: odd }, Note {}),
+    (Note {}, Note { body: odd }),
+    (Note { style: odd }, Note {}),
+    (Note { key: odd, body: "x" }, Note { key: odd }),
+  )
+
+  expect not report(left, right).chars.any(char => char.is_unsafe_to_print())
+}
