@@ -75,7 +75,7 @@ test "records and variants" {
 A part that your function leaves out isn't compared, and the sides can only be swapped if it treats them alike. Write `pub Body is Comparable` if other modules compare Bodies.
 
 ## The report
-A `Discrepancy` prints as one line. `location()` says where it is as text, and `path()` as a list of `:part(name)` and `:item(index)` steps, with indexes from 0. A failed test prints its fields, beginning with those steps. Its `difference` is one of these, from the worst to the mildest:
+A `Discrepancy` prints as one line, with control characters as escapes such as `\u{a}`. `location()` says where it is as text, and `path()` as a list of `:part(name)` and `:item(index)` steps, with indexes from 0. A failed test prints its fields, beginning with those steps. Its `difference` is one of these, from the worst to the mildest:
 
 1. `:sizes(left, right)` or `:mismatch(left, right)`: the shapes differ, or an exact part does. The items of sequences of different sizes aren't compared.
 2. `:not_finite(left, right)`: an infinity or a NaN has no match.

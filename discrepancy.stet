@@ -2,6 +2,7 @@
 
 part proofs/order
 
+import error
 import ./floats { Binary, Gap, Tolerance }
 
 // The way in which two corresponding parts fail to match. F32s are reported as F64s, which hold
@@ -55,7 +56,10 @@ pub type Discrepancy {
 
 pub Discrepancy is Shown {
   fn text(self) -> Text {
-    if @steps.is_empty() { "{@difference}" } else { "at {@location()}: {@difference}" }
+    report = if @steps.is_empty() { "{@difference}" } else { "at {@location()}: {@difference}" }
+
+    // Names and exact parts are the user's text, which may have line breaks.
+    error.printable(report, max_bytes: Int.max_value())
   }
 }
 

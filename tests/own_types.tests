@@ -160,3 +160,13 @@ test "a report is one line, whatever text is in it" {
 
   expect not report(left, right).chars.any(char => char.is_unsafe_to_print())
 }
+
+test "only the printed report is escaped, and none of it is cut" {
+  long = "é\\ ".repeat(5000)
+  left = Note { key: "a\tb", body: "{long}\r\n" }
+  worst = compare(left, Note { body: "\n" }, hundredth) else panic("the notes were close")
+
+  expect "{worst}" == `at a\u{9}b: ` + long + `\u{d}\u{a} vs \u{a}`
+  expect worst.location() == "a\tb"
+  expect worst.difference == :mismatch(left.body, "\n")
+}
