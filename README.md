@@ -90,7 +90,7 @@ The laws are in proved.stet and proofs/.
 - Swapping the sides never changes the verdict, and loosening a tolerance never turns a pass into a failure.
 - Equal floats are close, including the two zeros. An infinity matches only itself, and NaN matches only NaN, exactly when that's requested.
 - Unequal finite floats pass exactly when their rounded difference or ratio is within its limit, or `ulps` calls of `nextafter` are enough to get from one to the other.
-- A report gives the two floats, each on its own side, and those same three distances.
+- A report gives the two floats, each on its own side, and those same three distances. For F64s, none of those is within its limit.
 - For F64s, a relative limit under 1 never by itself accepts opposite signs, or zero against another number.
 
 **Containers.** For items of any type, and so for any nesting, as long as the comparison returns:
@@ -116,7 +116,7 @@ No index, sum or conversion in the package can fail. A structure that's nested d
 - That a tie goes to the first pair, and that the multiple by which a gap is ranked is never NaN.
 - Which part of a record or a variant is reported, and under what name. That's checked against a slow model on generated trees, and by examples.
 - One pass through nested containers, by nesting each kind 200 deep.
-- The text of a report and of a location, and comparing an F32 with an F64.
+- The text of a report and of a location, what a failed test shows, and comparing an F32 with an F64.
 
 ## What's checked at run time
 That a limit isn't negative or NaN, wherever your code builds a `Tolerance` from a number that the compiler can't show to be valid.
