@@ -1,26 +1,38 @@
 # Notes
 
 ## Open questions about the spec
-- **Is a tolerance met in exact arithmetic, or after rounding?** The spec doesn't say. Here a pair that meets it exactly always passes, and one that misses by less than the limit's last place may too. So 7 and 10 meet a relative tolerance of 0.3, though the F64 written as 0.3 is just under three tenths, and 1 and -1e-20 meet an absolute one of 1. Exact arithmetic would refuse both.
-- **Does "floats" include F32?** Taken as yes. An F32's last place is its own, and not that of the F64 that it widens to.
-- **Should differences that overflow be ranked by their true size?** Here they all count as infinite. So with only an absolute limit, 1e308 against -1e308 is reported ahead of a later 1.7e308 against -1.7e308. The verdict is right either way.
-- **Should `nan_matches_nan` reach into an exact part?** Here it doesn't, since such a part goes by `==`.
-- **How deep can a structure be?** Comparison recurses, so a linked list of 300,000 nodes works, and one of 500,000 overflows the stack and panics. Lifting that would change how users write `pair_parts`.
-- **Does "one pass" count a shared value once?** Here a Frozen is compared once for each path that leads to it, so a tree that shares both children at every level takes time that doubles with its depth.
+None.
 
 ## Rules that must always hold
 1. Two finite floats are close exactly when they meet at least one tolerance: absolute, relative to the larger magnitude, or in units in the last place. Overflow and underflow don't change that, and rounding never refuses a pair that meets one.
-2. Swapping the two sides never changes the verdict.
-3. Loosening a tolerance never turns a pass into a failure, even near overflow.
+2. Swapping the two sides never changes the verdict. Under a plan, it never changes the tally either.
+3. Loosening a tolerance, or any of a plan's, never turns a pass into a failure, even near overflow.
 4. The two zeros are equal, an infinity matches only itself, and NaN matches only another NaN, and only on request.
-5. Structures pass exactly when their shapes match and every pair passes.
-6. A failed comparison reports its worst discrepancy, and says where that really lies.
-7. A comparison takes one pass: no pair is visited twice.
+5. Structures pass exactly when their shapes match and every pair passes. No override excuses a difference in shape or in an exact part.
+6. A failed comparison reports its worst discrepancy, and says where that really lies. Each pair is measured against its own tolerance.
+7. A comparison takes one pass: no pair is visited twice. Under a plan, the tally comes from that same pass, and time still grows in proportion to the structure's size.
+8. Under a plan, each pair of floats is judged once, by exactly one tolerance. Which one depends only on the pair's location and the patterns, and never on the order of the overrides.
+9. A plan whose tolerances are all the same gives the same verdict, location and difference as that tolerance alone.
 
 ## Other rules
+- A limit is met after rounding. A pair that meets it exactly always passes, and one that misses by less than the limit's last place may too. So 7 and 10 meet a relative tolerance of 0.3, and 1 and -1e-20 meet an absolute one of 1.
+- "Floats" includes F32s. An F32's last place is its own, and not that of the F64 that it widens to.
 - An F32 that's compared with an F64 is widened, and the pair's last places are counted in F64s.
 - A report gives an F32 as the F64 of the same value, so 0.1 prints as 0.10000000149011612.
+- Differences that overflow all rank as infinite. So with only an absolute limit, 1e308 against -1e308 is reported ahead of a later 1.7e308 against -1.7e308.
+- An exact part goes by `==` alone, so a NaN in one matches nothing, even with `nan_matches_nan`.
+- Comparison recurses, so a structure that's too deep for the stack panics.
+- A Frozen is compared once for each path that leads to it.
 - An optional, a Box or a Frozen adds no step to a location. A value against none is a mismatch of shapes.
 - A user's `pair_parts` can't fail or use a port.
-- Only a printed Discrepancy has its control characters escaped. Its location, path and difference keep the user's text as it was. An exact part's texts aren't quoted.
-- An exact part goes by `==` alone, so a NaN in one matches nothing, even with `nan_matches_nan`.
+- Only a printed Discrepancy has its control characters escaped. Its location, path, pattern and difference keep the user's text as it was. An exact part's texts aren't quoted.
+
+### Plans
+- A pattern is written as a location prints. `[*]` is any index, and a leading `**` is any number of steps, even none. It covers each place that it matches, and everything inside it.
+- Names match whole. One that's empty, or has a dot, a square bracket or a star, can't be written.
+- Of the overrides that cover a pair, the one that matches the deepest place wins. If several match that place, they're read from the last step backward: at the first difference, an index beats `[*]`, and anything beats `**`, even the start of a pattern. Where none covers the pair, the default applies.
+- The winner replaces the whole tolerance, including the choice about NaN.
+- Building a plan fails, quoting the pattern, if one is malformed, has no step or is given twice. An index is written as it prints, so `[01]` is malformed. Of several such patterns, the error is about the first.
+- An index may have any number of digits. One that no sequence reaches matches nothing.
+- If an override judged the reported pair, the report has its pattern, and its line ends with ` under ` and that pattern.
+- The tally has the pairs of floats that were judged and that failed, for the default and then each override in the order given. Equal pairs count. Floats in exact parts, or left unpaired by a difference in shape, don't. An override that judges nothing isn't an error.
