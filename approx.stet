@@ -14,6 +14,8 @@ must only panic explicitly
 import type_parts { Array, Optional, Slice }
 import ./discrepancy
 import ./floats
+import ./pattern
+import ./plans
 
 pub type Tolerance = floats.Tolerance
 pub type Margin = floats.Margin
@@ -21,6 +23,9 @@ pub type Gap = floats.Gap
 pub type Discrepancy = discrepancy.Discrepancy
 pub type Difference = discrepancy.Difference
 pub type Step = discrepancy.Step
+pub type Plan = plans.Plan
+pub type PatternError = pattern.PatternError
+pub type PatternProblem = pattern.PatternProblem
 
 // Returns the worst discrepancy between the two values, or none if they're close.
 pub fn compare<T: Comparable>(left: T, right: T, tolerance: Tolerance) -> Discrepancy? {

@@ -1,17 +1,19 @@
 // Patterns, which name places in a structure as a location prints, such as `bodies[*].mass`.
 
 import error
+import ./discrepancy { Step }
 
 // Why a plan couldn't be built, and the pattern that's at fault.
 pub data PatternError { pattern: Text, problem: PatternProblem }
 
-pub type PatternProblem = malformed | no_step
+pub type PatternProblem = malformed | no_step | repeated
 
 PatternError is Shown {
   fn text(self) -> Text {
     complaint = match @problem {
       :malformed => "is malformed"
       :no_step => "has no step"
+      :repeated => "is given twice"
     }
 
     error.printable("the pattern \"{@pattern}\" {complaint}", max_bytes: Int.max_value())
@@ -67,4 +69,42 @@ fn read_index(digits: Str) -> Selector? {
   if digits.is_empty() or not digits.bytes.all(byte => byte.is_digit()) { return none }
   if digits != "0" and digits.starts_with("0") { return none }
   :index(digits.to_int())
+}
+
+// Whether the pattern matches the very place that `path` leads to. This looks only at the end of
+// the path, so it takes no longer deep in a structure.
+pub fn Pattern.matches(self, path: [Step]) -> Bool {
+  skipped = path.size - @selectors.size
+  if skipped < 0 or (skipped > 0 and not @starts_anywhere) { return false }
+  for at, selector in @selectors {
+    if not selector.accepts(path[skipped + at]) { return false }
+  }
+
+  true
+}
+
+fn Selector.accepts(self, step: Step) -> Bool {
+  match self {
+    :name(wanted) => step is :part(name) and name == wanted
+    :index(wanted) => step is :item(index) and wanted == some(index)
+    :any_index => step is :item(_)
+  }
+}
+
+// Of two patterns that match the same place, whether this one wins.
+pub fn Pattern.beats(self, other: Pattern) -> Bool {
+  for back in 0..@selectors.size + 1 {
+    if @strength(back) != other.strength(back) { return @strength(back) > other.strength(back) }
+  }
+
+  false
+}
+
+// How particular the pattern is, that many steps before its last.
+fn Pattern.strength(self, back: Size) -> Int {
+  if back >= @selectors.size {
+    return if @starts_anywhere { 0 } else { 2 }
+  }
+
+  if @selectors[@selectors.size - 1 - back] is :any_index { 1 } else { 2 }
 }

@@ -1,0 +1,37 @@
+// Plans, which give each part of a structure its own tolerance.
+
+import ./discrepancy { Step }
+import ./floats { Tolerance }
+import ./pattern { Pattern, PatternError, parse }
+
+// A default tolerance, and overrides for the places that their patterns cover.
+pub type Plan { default: Tolerance, overrides: Frozen<List<Override>> }
+
+type Override { pattern: Pattern, tolerance: Tolerance }
+
+// Each override is a pattern with its tolerance, as in `("bodies[*].mass", tolerance)`. A pattern
+// is written as a location prints. `[*]` stands for any index, and a leading `**` for any number of
+// steps. A name that's empty, or has a dot, a square bracket or a star, can't be written.
+//
+// Fails at the first pattern that's malformed, has no step, or was given before.
+pub fn Plan.new(default: Tolerance, overrides: [(Text, Tolerance)]) -> Plan fails PatternError {
+  var parsed = List<Override>(), seen = Set<Text>()
+  for (text, tolerance) in overrides {
+    parsed.push(Override { pattern: parse(text), tolerance })
+    if not seen.add(text) { fail PatternError { pattern: text, problem: :repeated } }
+  }
+
+  Plan { default, overrides: Frozen.of(parsed) }
+}
+
+// Of the overrides that match the very place that `path` leads to, returns the winner's position.
+fn best_match(overrides: [Override], path: [Step]) -> Size? {
+  var best: Size? = none
+  for at, override in overrides {
+    if not override.pattern.matches(path) { continue }
+    if best is some(rival) and not override.pattern.beats(overrides[rival].pattern) { continue }
+    best = at
+  }
+
+  best
+}
