@@ -11,11 +11,12 @@ pub module
 
 must only panic explicitly
 
+import hint
 import type_parts { Array, Optional, Slice }
 import ./discrepancy
 import ./floats
 import ./pattern
-import ./plans
+import ./plans { Walk }
 
 pub type Tolerance = floats.Tolerance
 pub type Margin = floats.Margin
@@ -29,7 +30,7 @@ pub type PatternProblem = pattern.PatternProblem
 
 // Returns the worst discrepancy between the two values, or none if they're close.
 pub fn compare<T: Comparable>(left: T, right: T, tolerance: Tolerance) -> Discrepancy? {
-  var pairs = Pairs { tolerance }
+  var pairs = Pairs { judge: :single(tolerance) }
   left.pair_parts(right, edit pairs)
   pairs.worst
 }
@@ -45,6 +46,22 @@ pub fn check<T: Comparable>(left: T, right: T, tolerance: Tolerance) fails Discr
   if compare(left, right, tolerance) is some(worst) { fail worst }
 }
 
+// These three do the same under a plan, which judges each pair by the tolerance for its place.
+
+pub fn compare_under<T: Comparable>(left: T, right: T, plan: Plan) -> Discrepancy? {
+  var pairs = Pairs { judge: :planned(Box.of(Walk(plan))) }
+  left.pair_parts(right, edit pairs)
+  pairs.worst
+}
+
+pub fn is_close_under<T: Comparable>(left: T, right: T, plan: Plan) -> Bool {
+  compare_under(left, right, plan) is none
+}
+
+pub fn check_under<T: Comparable>(left: T, right: T, plan: Plan) fails Discrepancy {
+  if compare_under(left, right, plan) is some(worst) { fail worst }
+}
+
 // A type whose values can be compared approximately.
 pub trait Comparable {
   // Gives `pairs` each part of `self`, together with the corresponding part of `other`. A part
@@ -53,13 +70,15 @@ pub trait Comparable {
 }
 
 // Compares the parts of two values as it's given them, and keeps the worst discrepancy.
-pub type Pairs { tolerance: Tolerance, worst: Discrepancy? = none }
+pub type Pairs { judge: Judge, worst: Discrepancy? = none }
+
+// Each level of a structure has a Pairs on the stack, so the Box keeps room for deep ones.
+type Judge = single(Tolerance) | planned(Box<Walk>)
 
 // Compares two corresponding parts, which a location will call `name`.
 pub fn Pairs.part<T: Comparable>(edit self, name: Str, left: T, right: T) {
-  if compare(left, right, @tolerance) is some(found) {
-    @note(discrepancy.inside(:part(name), found))
-  }
+  :single(tolerance) = @judge else return @follow(:part(name), left, right)
+  if compare(left, right, tolerance) is some(found) { @note_inside(:part(name), found) }
 }
 
 // Compares two parts that no tolerance applies to, such as names or counts, with `==`.
@@ -79,59 +98,89 @@ fn Pairs.note(edit self, take found: Discrepancy) {
   @worst = found
 }
 
+// Notes what was found one step in. If this were inlined, each level of a structure would need more
+// of the stack.
+fn Pairs.note_inside(edit self, take step: Step, take found: Discrepancy) {
+  hint.no_inline()
+  @note(discrepancy.inside(step, found))
+}
+
 fn Pairs.floats<T: floats.Binary>(edit self, left: T, right: T) {
-  if discrepancy.between_floats(left, right, @tolerance) is some(found) { @note(found) }
+  verdict = match edit @judge {
+    :single(tolerance) => discrepancy.between_floats(left, right, tolerance)
+    :planned(walk) => walk.judge(left, right)
+  }
+
+  if verdict is some(found) { @note(found) }
+}
+
+// Under a plan, compares the two values that `step` leads to. One Pairs serves every level, so what
+// it has found so far is set aside meanwhile.
+fn Pairs.follow<T: Comparable>(edit self, take step: Step, left: T, right: T) {
+  hint.no_inline()  // A comparison with one tolerance shouldn't pay for this one's stack.
+  earlier = @worst.take()
+  @walk().enter(step)
+  left.pair_parts(right, edit self)
+  taken = @walk().leave()
+  if replace(edit @worst, earlier) is some(found) { @note_inside(taken, found) }
+}
+
+fn Pairs.walk(self) -> edit Walk {
+  :planned(walk) = edit @judge else panic("a comparison lost its plan")
+  walk.value
 }
 
 fn Pairs.item<T: Comparable>(edit self, index: Size, left: T, right: T) {
-  if compare(left, right, @tolerance) is some(found) {
-    @note(discrepancy.inside(:item(index), found))
-  }
+  :single(tolerance) = @judge else return @follow(:item(index), left, right)
+  if compare(left, right, tolerance) is some(found) { @note_inside(:item(index), found) }
 }
 
 fn Pairs.items<T: Comparable>(edit self, left: [T], right: [T]) {
+  claim if left.size == right.size { @has_compared(left.size, old self, left, right) }
+
   if left.size != right.size {
-    @note(discrepancy.between_sizes(left.size, right.size))
-  } else if worst_item(left, right, @tolerance) is some(found) {
-    @note(found)
+    return @note(discrepancy.between_sizes(left.size, right.size))
   }
-}
 
-fn worst_item<T: Comparable>(left: [T], right: [T], tolerance: Tolerance) -> Discrepancy? {
-  require left.size == right.size
-
-  claim is_worst_of_first(left.size, result, left, right, tolerance)
-
-  var pairs = Pairs { tolerance }
   for index in 0..left.size {
     // What has been kept is always the right report for the items so far.
-    invariant is_worst_of_first(index, pairs.worst, left, right, tolerance)
+    invariant @has_compared(index, old self, left, right)
 
-    pairs.item(index, left[index], right[index])
+    @item(index, left[index], right[index])
   }
-
-  pairs.worst
 }
 
 // A deque's items may wrap around its storage, so they can't be passed as one slice.
-fn worst_deque_item<T: Comparable>(
-  left: Deque<T>,
-  right: Deque<T>,
-  tolerance: Tolerance,
-) -> Discrepancy? {
-  require left.size == right.size
-
-  claim is_worst_of_first(left.size, result, left.items(), right.items(), tolerance)
-
-  var pairs = Pairs { tolerance }
-  for index in 0..left.size {
-    // As in `worst_item`.
-    invariant is_worst_of_first(index, pairs.worst, left.items(), right.items(), tolerance)
-
-    pairs.item(index, left[index], right[index])
+fn Pairs.deque_items<T: Comparable>(edit self, left: Deque<T>, right: Deque<T>) {
+  claim if left.size == right.size {
+    @has_compared(left.size, old self, left.items(), right.items())
   }
 
-  pairs.worst
+  if left.size != right.size {
+    return @note(discrepancy.between_sizes(left.size, right.size))
+  }
+
+  for index in 0..left.size {
+    // As in `items`.
+    invariant @has_compared(index, old self, left.items(), right.items())
+
+    @item(index, left[index], right[index])
+  }
+}
+
+// Whether this is what a new Pairs with one tolerance, `start`, should be after `count` items.
+spec fn Pairs.has_compared<T: Comparable>(
+  self,
+  count: Size,
+  start: Pairs,
+  left: [T],
+  right: [T],
+) -> Bool {
+  require count <= left.size, count <= right.size
+
+  if start.judge is :single(tolerance) and start.worst is none {
+    identical(@judge, start.judge) and is_worst_of_first(count, @worst, left, right, tolerance)
+  }
 }
 
 // Whether `kept` is the right report for the first `count` items. It's none if they're all close.
@@ -179,13 +228,7 @@ pub Array<T: Comparable, n> is Comparable {
 }
 
 pub Deque<T: Comparable> is Comparable {
-  fn pair_parts(self, other: Deque<T>, edit pairs: Pairs) {
-    if @size != other.size {
-      pairs.note(discrepancy.between_sizes(@size, other.size))
-    } else if worst_deque_item(self, other, pairs.tolerance) is some(found) {
-      pairs.note(found)
-    }
-  }
+  fn pair_parts(self, other: Deque<T>, edit pairs: Pairs) { pairs.deque_items(self, other) }
 }
 
 // An optional, a Box or a Frozen adds no step to a location, since it holds at most one value.

@@ -1,7 +1,7 @@
 // Plans, which give each part of a structure its own tolerance.
 
-import ./discrepancy { Step }
-import ./floats { Tolerance }
+import ./discrepancy { Discrepancy, Step }
+import ./floats { Binary, Tolerance }
 import ./pattern { Pattern, PatternError, parse }
 
 // A default tolerance, and overrides for the places that their patterns cover.
@@ -34,4 +34,34 @@ fn best_match(overrides: [Override], path: [Step]) -> Size? {
   }
 
   best
+}
+
+// Where a comparison has got to under a plan.
+pub type Walk {
+  plan: Plan,
+  path: List<Step> = [],
+  // For each step of the path, the override that applies there, or none for the default.
+  winners: List<Size?> = [],
+}
+
+pub fn Walk.new(plan: Plan) -> Walk { Walk { plan } }
+
+// A match here is deeper than any before it. Without one, the enclosing place's tolerance goes on.
+pub fn Walk.enter(edit self, take step: Step) {
+  @path.push(step)
+  @winners.push(best_match(@plan.overrides, @path) else @winner())
+}
+
+// Undoes the last `enter`, and returns its step.
+pub fn Walk.leave(edit self) -> Step {
+  _ = @winners.pop()
+  @path.pop() else panic("a walk left a place that it hadn't entered")
+}
+
+fn Walk.winner(self) -> Size? { try @winners.last() }
+
+// Compares two floats at the current place. Returns none if they're close.
+pub fn Walk.judge<T: Binary>(edit self, left: T, right: T) -> Discrepancy? {
+  tolerance = if @winner() is some(at) { @plan.overrides[at].tolerance } else { @plan.default }
+  discrepancy.between_floats(left, right, tolerance)
 }

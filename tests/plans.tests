@@ -1,0 +1,98 @@
+// Compares under plans, as a user of the package would.
+import approx { Comparable, Pairs, Plan, Tolerance, check_under, compare_under, is_close_under }
+
+const nan = F64.nan()
+
+data Grain { name: Text = "dust", position: [F64; 3], mass: F64 }
+
+Grain is Comparable {
+  fn pair_parts(self, other: Grain, edit pairs: Pairs) {
+    pairs.exact("name", @name, other.name)
+    pairs.part("position", @position, other.position)
+    pairs.part("mass", @mass, other.mass)
+  }
+}
+
+fn grains(position: [F64; 3], mass: F64) -> List<Grain> { [Grain { position, mass }] }
+
+fn absolute(limit: approx.Margin) -> Tolerance { Tolerance { absolute: limit } }
+
+// Makes each of the calls, which have to agree.
+fn report<T: Comparable>(left: T, right: T, plan: Plan) -> Text {
+  text = if compare_under(left, right, plan) is some(worst) { "{worst}" } else { "close" }
+  expect is_close_under(left, right, plan) == (text == "close")
+  check_under(left, right, plan) catch worst {
+    expect "{worst}" == text
+    return text
+  }
+
+  expect text == "close"
+  text
+}
+
+test "a position's absolute limit doesn't excuse a mass" {
+  plan = Plan(Tolerance { relative: 1e-9 }, [("[*].position", absolute(0.001))])
+  heavy = grains([1.5e11, 0.0004, 0.0], 2e-9)
+  light = grains([1.5e11, 0.0004, 0.0], 1e-9)
+  reference = grains([1.5e11, 0.0, 0.0], 1e-9)
+
+  expect report(heavy, reference, plan).starts_with("at [0].mass: ")
+  expect report(light, reference, plan) == "close"
+}
+
+test "a misspelt pattern leaves its part to the default" {
+  plan = Plan(Tolerance { relative: 1e-9 }, [("[*].positon", absolute(0.001))])
+  left = grains([1.5e11, 0.0004, 0.0], 1e-9)
+  right = grains([1.5e11, 0.0, 0.0], 1e-9)
+
+  expect report(left, right, plan).starts_with("at [0].position[1]: ")
+}
+
+test "each pair is ranked against its own tolerance" {
+  plan = Plan(absolute(1.0), [("[*].mass", absolute(0.01))])
+  expect report(grains([100.0, 0.0, 0.0], 1.0), grains([103.0, 0.0, 0.0], 1.25), plan)
+    == "at [0].mass: 1 vs 1.25 (absolute 0.25, relative 0.2, ulps 1125899906842624)"
+}
+
+test "an override replaces the whole tolerance, including the choice about NaN" {
+  plan = Plan(Tolerance { absolute: 1.0, nan_matches_nan: true }, [("[1]", absolute(2.0))])
+  left = [nan, nan, 5.0]
+  right = [nan, nan, 5.5]
+
+  expect report(left, right, plan) == "at [1]: NaN vs NaN"
+}
+
+test "no override excuses a difference in shape" {
+  plan = Plan(Tolerance {}, [("[0]", absolute(F64.infinity()))])
+  left: List<List<F64>> = [[1.0, 2.0], [3.0]]
+  right: List<List<F64>> = [[1.0, 2.0, 9.0], [4.0]]
+
+  expect report(left, right, plan) == "at [0]: 2 items vs 3"
+}
+
+test "no override excuses a difference in an exact part" {
+  plan = Plan(Tolerance {}, [("name", absolute(F64.infinity()))])
+  dust = Grain { position: [0.0; 3], mass: 1.0 }
+
+  expect report(dust, Grain { ..dust, name: "ice" }, plan) == "at name: dust vs ice"
+}
+
+test "a plan reaches through every container, and a wrapper adds no step" {
+  plan = Plan(Tolerance {}, [("[1]", absolute(1.0))])
+  left: List<F32> = [0.0, 0.0]
+  (right, expected) =
+    each<(List<F32>, Str)>(([0.0, 1.0], "close"), ([F32.nan(), 1.0], "at [0]: 0 vs NaN"))
+
+  expect report(left, right, plan) == expected
+  expect report(left[..], right[..], plan) == expected
+  expect report([left[0], left[1]], [right[0], right[1]], plan) == expected
+  expect report(Deque.of(left), Deque.of(right), plan) == expected
+  expect report(some(left), some(right), plan) == expected
+  expect report(Box.of(left), Box.of(right), plan) == expected
+  expect report(Frozen.of(left), Frozen.of(right), plan) == expected
+}
+
+test "a lone float is judged by the default" {
+  plan = Plan(absolute(1.0), [("**[*]", Tolerance {})])
+  expect report(1.0, 2.0, plan) == "close"
+}
