@@ -51,12 +51,15 @@ pub type Discrepancy {
   // cost nothing to locate.
   steps: Deque<Step> = Deque(),
   pub readonly difference: Difference,
+  // The pattern of the override that judged the pair. It's shared, since many pairs may fail.
+  override: Frozen<Text>? = none,
   severity: Severity,
 }
 
 pub Discrepancy is Shown {
   fn text(self) -> Text {
-    report = if @steps.is_empty() { "{@difference}" } else { "at {@location()}: {@difference}" }
+    var report = if @steps.is_empty() { "{@difference}" } else { "at {@location()}: {@difference}" }
+    if @pattern() is some(pattern) { report.add(" under {pattern}") }
 
     // Names and exact parts are the user's text, which may have line breaks.
     error.printable(report, max_bytes: Int.max_value())
@@ -78,6 +81,16 @@ pub fn Discrepancy.location(self) -> Text {
   }
 
   location
+}
+
+// Returns the pattern of the override that judged the pair. It's none if a plan's default or a
+// single tolerance did, and for a difference in shape or in an exact part.
+pub fn Discrepancy.pattern(self) -> Str? { (try @override).value }
+
+// Returns the discrepancy, saying which override judged its pair.
+pub fn under(take pattern: Frozen<Text>, take found: Discrepancy) -> Discrepancy {
+  found.override = pattern
+  found
 }
 
 // Returns the discrepancy as it's seen from one level further out.

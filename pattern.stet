@@ -25,7 +25,7 @@ PatternError is Shown {
 type Selector = name(Text) | index(Int?) | any_index
 
 pub type Pattern {
-  pub readonly text: Text,
+  pub readonly text: Frozen<Text>,
   // Whether it begins with `**`.
   starts_anywhere: Bool,
   selectors: List<Selector>,
@@ -39,7 +39,7 @@ pub fn parse(text: Str) -> Pattern fails PatternError {
 
 // Between two dots, there's a name and then any number of indexes.
 fn read_pattern(text: Str) -> Pattern? {
-  var pattern = Pattern { text, starts_anywhere: false, selectors: [] }
+  var pattern = Pattern { text: Frozen.of(Text(text)), starts_anywhere: false, selectors: [] }
   for position, section in text.split('.') {
     (name, indexes) = section.cut('[')
 

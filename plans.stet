@@ -62,6 +62,7 @@ fn Walk.winner(self) -> Size? { try @winners.last() }
 
 // Compares two floats at the current place. Returns none if they're close.
 pub fn Walk.judge<T: Binary>(edit self, left: T, right: T) -> Discrepancy? {
-  tolerance = if @winner() is some(at) { @plan.overrides[at].tolerance } else { @plan.default }
-  discrepancy.between_floats(left, right, tolerance)
+  at = @winner() else return discrepancy.between_floats(left, right, @plan.default)
+  Override { pattern, tolerance } = @plan.overrides[at]
+  discrepancy.under(pattern.text, try discrepancy.between_floats(left, right, tolerance))
 }

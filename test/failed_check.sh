@@ -37,6 +37,8 @@ expect_steps "approx.check($matrices, Tolerance {})" 'item(0), item(1)'
 expect_steps "expect approx.compare($matrices, Tolerance {}) is none" 'item(0), item(1)'
 expect_steps 'approx.check([Run {}], [Run { samples: [0.0, 1.0] }], Tolerance {})' \
   'item(0), part("samples"), item(1)'
+expect_steps 'plan = approx.Plan(Tolerance {}, [("samples[*]", Tolerance {})])
+  approx.check_under(Run {}, Run { samples: [0.0, 1.0] }, plan)' 'some("samples[*]")'
 
 long='List.filled_by(2000, index => "step {index}").join(", ")'
 expect_steps "approx.check([Run {}], [Run { log: $long }], Tolerance {})" 'item(0), part("log")'

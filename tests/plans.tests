@@ -13,6 +13,13 @@ Grain is Comparable {
   }
 }
 
+// Its part's name comes from data, as it would for the entries of a map.
+data Entry { key: Text, value: F64 }
+
+Entry is Comparable {
+  fn pair_parts(self, other: Entry, edit pairs: Pairs) { pairs.part(@key, @value, other.value) }
+}
+
 fn grains(position: [F64; 3], mass: F64) -> List<Grain> { [Grain { position, mass }] }
 
 fn absolute(limit: approx.Margin) -> Tolerance { Tolerance { absolute: limit } }
@@ -37,6 +44,7 @@ test "a position's absolute limit doesn't excuse a mass" {
   reference = grains([1.5e11, 0.0, 0.0], 1e-9)
 
   expect report(heavy, reference, plan).starts_with("at [0].mass: ")
+  expect compare_under(heavy, reference, plan) is some(worst) and worst.pattern() is none
   expect report(light, reference, plan) == "close"
 }
 
@@ -51,7 +59,7 @@ test "a misspelt pattern leaves its part to the default" {
 test "each pair is ranked against its own tolerance" {
   plan = Plan(absolute(1.0), [("[*].mass", absolute(0.01))])
   expect report(grains([100.0, 0.0, 0.0], 1.0), grains([103.0, 0.0, 0.0], 1.25), plan)
-    == "at [0].mass: 1 vs 1.25 (absolute 0.25, relative 0.2, ulps 1125899906842624)"
+    == "at [0].mass: 1 vs 1.25 (absolute 0.25, relative 0.2, ulps 1125899906842624) under [*].mass"
 }
 
 test "an override replaces the whole tolerance, including the choice about NaN" {
@@ -59,7 +67,8 @@ test "an override replaces the whole tolerance, including the choice about NaN" 
   left = [nan, nan, 5.0]
   right = [nan, nan, 5.5]
 
-  expect report(left, right, plan) == "at [1]: NaN vs NaN"
+  expect report(left, right, plan) == "at [1]: NaN vs NaN under [1]"
+  expect compare_under(left, right, plan)?.pattern() == "[1]"
 }
 
 test "no override excuses a difference in shape" {
@@ -90,6 +99,14 @@ test "a plan reaches through every container, and a wrapper adds no step" {
   expect report(some(left), some(right), plan) == expected
   expect report(Box.of(left), Box.of(right), plan) == expected
   expect report(Frozen.of(left), Frozen.of(right), plan) == expected
+}
+
+test "only the printed report escapes its pattern" {
+  plan = Plan(Tolerance {}, [("a\nb", Tolerance {})])
+  left = Entry { key: "a\nb", value: nan }
+
+  expect report(left, left, plan) == `at a\u{a}b: NaN vs NaN under a\u{a}b`
+  expect compare_under(left, left, plan)?.pattern() == "a\nb"
 }
 
 test "a lone float is judged by the default" {
