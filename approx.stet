@@ -25,6 +25,7 @@ pub type Discrepancy = discrepancy.Discrepancy
 pub type Difference = discrepancy.Difference
 pub type Step = discrepancy.Step
 pub type Plan = plans.Plan
+pub type Count = plans.Count
 pub type PatternError = pattern.PatternError
 pub type PatternProblem = pattern.PatternProblem
 
@@ -46,20 +47,33 @@ pub fn check<T: Comparable>(left: T, right: T, tolerance: Tolerance) fails Discr
   if compare(left, right, tolerance) is some(worst) { fail worst }
 }
 
-// These three do the same under a plan, which judges each pair by the tolerance for its place.
-
+// Like `compare`, but judges each pair by the tolerance that the plan has for its place.
 pub fn compare_under<T: Comparable>(left: T, right: T, plan: Plan) -> Discrepancy? {
-  var pairs = Pairs { judge: :planned(Box.of(Walk(plan))) }
-  left.pair_parts(right, edit pairs)
-  pairs.worst
+  pair_under(left, right, plan).worst
 }
 
+// Like `is_close`, under a plan.
 pub fn is_close_under<T: Comparable>(left: T, right: T, plan: Plan) -> Bool {
   compare_under(left, right, plan) is none
 }
 
+// Like `check`, under a plan.
 pub fn check_under<T: Comparable>(left: T, right: T, plan: Plan) fails Discrepancy {
   if compare_under(left, right, plan) is some(worst) { fail worst }
+}
+
+// Returns what `compare_under` does, and a tally from the same pass. That has a Count for the
+// default, and then one for each override in the order given.
+pub fn tally_under<T: Comparable>(left: T, right: T, plan: Plan) -> (Discrepancy?, List<Count>) {
+  pairs = pair_under(left, right, plan)
+  tally = pairs.walk().tally()
+  (pairs.worst, tally)
+}
+
+fn pair_under<T: Comparable>(left: T, right: T, plan: Plan) -> Pairs {
+  var pairs = Pairs { judge: :planned(Box.of(Walk(plan))) }
+  left.pair_parts(right, edit pairs)
+  pairs
 }
 
 // A type whose values can be compared approximately.

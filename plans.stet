@@ -36,15 +36,25 @@ fn best_match(overrides: [Override], path: [Step]) -> Size? {
   best
 }
 
-// Where a comparison has got to under a plan.
+// How many pairs of floats one of a plan's tolerances judged, and how many of those failed. The
+// default has no pattern.
+pub data Count { pattern: Text?, judged: Int, failed: Int }
+
+type Score { judged: Int = 0, failed: Int = 0 }
+
+// Where a comparison has got to under a plan, and what it has judged.
 pub type Walk {
   plan: Plan,
   path: List<Step> = [],
   // For each step of the path, the override that applies there, or none for the default.
   winners: List<Size?> = [],
+  default_score: Score = Score {},
+  override_scores: List<Score>,
 }
 
-pub fn Walk.new(plan: Plan) -> Walk { Walk { plan } }
+pub fn Walk.new(plan: Plan) -> Walk {
+  Walk { plan, override_scores: List.filled(plan.overrides.size, Score {}) }
+}
 
 // A match here is deeper than any before it. Without one, the enclosing place's tolerance goes on.
 pub fn Walk.enter(edit self, take step: Step) {
@@ -60,9 +70,30 @@ pub fn Walk.leave(edit self) -> Step {
 
 fn Walk.winner(self) -> Size? { try @winners.last() }
 
-// Compares two floats at the current place. Returns none if they're close.
+// Compares two floats at the current place, and counts them. Returns none if they're close.
 pub fn Walk.judge<T: Binary>(edit self, left: T, right: T) -> Discrepancy? {
-  at = @winner() else return discrepancy.between_floats(left, right, @plan.default)
+  at = @winner() else return @default_score.judge(left, right, @plan.default)
   Override { pattern, tolerance } = @plan.overrides[at]
-  discrepancy.under(pattern.text, try discrepancy.between_floats(left, right, tolerance))
+  discrepancy.under(pattern.text, try @override_scores[at].judge(left, right, tolerance))
+}
+
+fn Score.judge<T: Binary>(edit self, left: T, right: T, tolerance: Tolerance) -> Discrepancy? {
+  found = discrepancy.between_floats(left, right, tolerance)
+  @judged += 1
+  if found is not none { @failed += 1 }
+  found
+}
+
+// Returns the default's count, and then each override's in the order given.
+pub fn Walk.tally(self) -> List<Count> {
+  var tally: List<Count> = [@default_score.count(none)]
+  for at, override in @plan.overrides {
+    tally.push(@override_scores[at].count(override.pattern.text.value))
+  }
+
+  tally
+}
+
+fn Score.count(self, take pattern: Text?) -> Count {
+  Count { pattern, judged: @judged, failed: @failed }
 }

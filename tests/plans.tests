@@ -1,5 +1,9 @@
 // Compares under plans, as a user of the package would.
-import approx { Comparable, Pairs, Plan, Tolerance, check_under, compare_under, is_close_under }
+import approx {
+  Comparable, Count, Pairs, Plan, Tolerance, check_under, compare_under, is_close_under,
+  tally_under,
+}
+import cores
 
 const nan = F64.nan()
 
@@ -28,6 +32,7 @@ fn absolute(limit: approx.Margin) -> Tolerance { Tolerance { absolute: limit } }
 fn report<T: Comparable>(left: T, right: T, plan: Plan) -> Text {
   text = if compare_under(left, right, plan) is some(worst) { "{worst}" } else { "close" }
   expect is_close_under(left, right, plan) == (text == "close")
+  expect text == if tally_under(left, right, plan).0 is some(worst) { "{worst}" } else { "close" }
   check_under(left, right, plan) catch worst {
     expect "{worst}" == text
     return text
@@ -35,6 +40,12 @@ fn report<T: Comparable>(left: T, right: T, plan: Plan) -> Text {
 
   expect text == "close"
   text
+}
+
+// Gives each count as judged/failed, beginning with the default's.
+fn tally<T: Comparable>(left: T, right: T, plan: Plan) -> Text {
+  (_, counts) = tally_under(left, right, plan)
+  counts.map(count => "{count.judged}/{count.failed}").join(" ")
 }
 
 test "a position's absolute limit doesn't excuse a mass" {
@@ -45,6 +56,7 @@ test "a position's absolute limit doesn't excuse a mass" {
 
   expect report(heavy, reference, plan).starts_with("at [0].mass: ")
   expect compare_under(heavy, reference, plan) is some(worst) and worst.pattern() is none
+  expect tally(heavy, reference, plan) == "1/1 3/0"
   expect report(light, reference, plan) == "close"
 }
 
@@ -54,12 +66,67 @@ test "a misspelt pattern leaves its part to the default" {
   right = grains([1.5e11, 0.0, 0.0], 1e-9)
 
   expect report(left, right, plan).starts_with("at [0].position[1]: ")
+  expect tally_under(left, right, plan).1 == [
+    Count { pattern: none, judged: 4, failed: 1 },
+    Count { pattern: "[*].positon", judged: 0, failed: 0 },
+  ]
 }
 
 test "each pair is ranked against its own tolerance" {
   plan = Plan(absolute(1.0), [("[*].mass", absolute(0.01))])
   expect report(grains([100.0, 0.0, 0.0], 1.0), grains([103.0, 0.0, 0.0], 1.25), plan)
     == "at [0].mass: 1 vs 1.25 (absolute 0.25, relative 0.2, ulps 1125899906842624) under [*].mass"
+}
+
+fn plan_of(patterns: [Str]) -> Plan {
+  Plan(Tolerance {}, patterns.map(pattern => (Text(pattern), Tolerance {})))
+}
+
+test "the deepest and then the most particular override wins, in either order" {
+  two = grains([1.0, 2.0, 3.0], 4.0) + grains([5.0, 6.0, 7.0], 8.0)
+  patterns = "[0] [*].position [*].position[2] [1].position[*] **.mass [1].mass".words().list()
+
+  expect tally(two, two, plan_of(patterns)) == "0/0 0/0 2/0 2/0 2/0 1/0 1/0"
+  expect tally(two, two, plan_of(patterns.reversed())) == "0/0 1/0 1/0 2/0 2/0 2/0 0/0"
+}
+
+data Node { mass: F64 = 1.0, mass_flow: F64 = 2.0, next: Box<Node>? = none }
+
+Node is Comparable {
+  fn pair_parts(self, other: Node, edit pairs: Pairs) {
+    pairs.part("mass", @mass, other.mass)
+    pairs.part("mass_flow", @mass_flow, other.mass_flow)
+    pairs.part("next", @next, other.next)
+  }
+}
+
+test "anything beats **, and names match whole" {
+  chain = Node { next: Box.of(Node { next: Box.of(Node {}) }) }
+  plan = plan_of(["**.mass", "mass", "**.next.mass", "next.next"])
+
+  expect tally(chain, chain, plan) == "2/0 0/0 1/0 2/0 1/0"
+}
+
+data Stamp { weight: F64 }
+
+Stamp is Comparable {
+  fn pair_parts(self, other: Stamp, edit pairs: Pairs) {
+    pairs.exact("weight", @weight, other.weight)
+  }
+}
+
+test "a float in an exact part is neither excused nor counted" {
+  plan = Plan(absolute(9.0), [("weight", absolute(9.0))])
+  expect report(Stamp { weight: 1.0 }, Stamp { weight: 2.0 }, plan) == "at weight: 1 vs 2"
+  expect tally(Stamp { weight: 1.0 }, Stamp { weight: 2.0 }, plan) == "0/0 0/0"
+}
+
+test "a plan can be used again, and by several threads at once" {
+  plan = Plan(Tolerance {}, [("[*].mass", absolute(1.0))])
+  masses = List.filled_by(64, index => F64(index))
+  tallies = cores.map(masses, mass => tally(grains([0.0; 3], mass), grains([0.0; 3], 0.0), plan))
+
+  expect tallies == masses.map(mass => Text(if mass > 1.0 { "3/0 1/1" } else { "3/0 1/0" }))
 }
 
 test "an override replaces the whole tolerance, including the choice about NaN" {
@@ -69,6 +136,7 @@ test "an override replaces the whole tolerance, including the choice about NaN" 
 
   expect report(left, right, plan) == "at [1]: NaN vs NaN under [1]"
   expect compare_under(left, right, plan)?.pattern() == "[1]"
+  expect tally(left, right, plan) == "2/0 1/1"
 }
 
 test "no override excuses a difference in shape" {
@@ -77,6 +145,7 @@ test "no override excuses a difference in shape" {
   right: List<List<F64>> = [[1.0, 2.0, 9.0], [4.0]]
 
   expect report(left, right, plan) == "at [0]: 2 items vs 3"
+  expect tally(left, right, plan) == "1/1 0/0"
 }
 
 test "no override excuses a difference in an exact part" {
@@ -84,6 +153,7 @@ test "no override excuses a difference in an exact part" {
   dust = Grain { position: [0.0; 3], mass: 1.0 }
 
   expect report(dust, Grain { ..dust, name: "ice" }, plan) == "at name: dust vs ice"
+  expect tally(dust, Grain { ..dust, name: "ice" }, plan) == "4/0 0/0"
 }
 
 test "a plan reaches through every container, and a wrapper adds no step" {
