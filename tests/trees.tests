@@ -1,6 +1,10 @@
 // Compares generated trees with a slow model, which lists every discrepancy and then sorts them.
 // The model is written from the rules alone, and calls nothing in the package.
-import approx { Comparable, Pairs, Tolerance, compare, is_close }
+import approx {
+  Comparable, Count, Pairs, Plan, Tolerance, compare, compare_under, is_close, is_close_under,
+  tally_under,
+}
+import random
 import ./counting { floats_between }
 
 type Tree = leaf(F64) | row(List<Tree>) | fork(List<Tree>, F64?)
@@ -115,28 +119,42 @@ fn number_faults(left: F64, right: F64, location: Str, tolerance: Tolerance) -> 
   [Fault { location, rank: (2, -excess, -absolute) }]
 }
 
-fn list_faults(twins: [Twins], location: Str, tolerance: Tolerance) -> List<Fault> {
-  var all = List<Fault>()
-  for index, one in twins { all.append(faults(one, "{location}[{index}]", tolerance)) }
+// Where two floats are paired, or else where the shapes differ. Each step is as it prints.
+data Place { steps: List<Text>, floats: (F64, F64)? = none }
+
+fn printed(steps: [Text]) -> Text { steps.join("") }
+
+fn list_places(twins: [Twins], at: [Text]) -> List<Place> {
+  var all = List<Place>()
+  for index, one in twins { all.append(places(one, at.list() + ["[{index}]"])) }
   all
 }
 
-fn faults(twins: Twins, at: Str, tolerance: Tolerance) -> List<Fault> {
+fn places(twins: Twins, at: List<Text>) -> List<Place> {
   match twins {
-    :leaves(left, right) => number_faults(left.number, right.number, "{at}.leaf", tolerance)
-    :rows(inner) => list_faults(inner, "{at}.row", tolerance)
+    :leaves(left, right) => [Place { steps: at + [".leaf"], floats: (left.number, right.number) }]
+    :rows(inner) => list_places(inner, at + [".row"])
     :forks(inner, left, right) => {
-      weight_faults: List<Fault> = match (left, right) {
-        (some(a), some(b)) => number_faults(a.number, b.number, "{at}.weight", tolerance)
+      weights: List<Place> = match (left, right) {
+        (some(a), some(b)) => [Place { steps: at + [".weight"], floats: (a.number, b.number) }]
         (none, none) => []
-        else => wrong_shape("{at}.weight")
+        else => [Place { steps: at + [".weight"] }]
       }
 
-      list_faults(inner, "{at}.branches", tolerance) + weight_faults
+      list_places(inner, at + [".branches"]) + weights
     }
-    :uneven_rows(_) => wrong_shape("{at}.row")
-    :different_cases => wrong_shape(at)
+    :uneven_rows(_) => [Place { steps: at + [".row"] }]
+    :different_cases => [Place { steps: at }]
   }
+}
+
+fn Place.faults(self, tolerance: Tolerance) -> List<Fault> {
+  (left, right) = @floats else return wrong_shape(printed(@steps))
+  number_faults(left, right, printed(@steps), tolerance)
+}
+
+fn list_faults(twins: [Twins], tolerance: Tolerance) -> List<Fault> {
+  list_places(twins, []).flat_map(place => place.faults(tolerance))
 }
 
 test "the report is the model's worst fault, from either side" (
@@ -145,7 +163,7 @@ test "the report is the model's worst fault, from either side" (
 ) {
   tolerance = limits.tolerance()
   (left, right) = grow_all(twins)
-  ranked = list_faults(twins, "", tolerance).sorted_by(fault => fault.rank)
+  ranked = list_faults(twins, tolerance).sorted_by(fault => fault.rank)
 
   expect is_close(left, right, tolerance) == ranked.is_empty()
   expect compare(left, right, tolerance)?.location() == ranked.first()?.location
@@ -158,7 +176,7 @@ fn expect_the_models_ranking(samples: [(Sample, Sample)], tolerance: Tolerance) 
     .map(((left, right)) => Twins.leaves(left, right))
 
   (left, right) = grow_all(twins)
-  ranked = list_faults(twins, "", tolerance).sorted_by(fault => fault.rank)
+  ranked = list_faults(twins, tolerance).sorted_by(fault => fault.rank)
   expect compare(left, right, tolerance)?.location() == ranked.first()?.location
 }
 
@@ -182,6 +200,200 @@ test "any two finite pairs are ranked as the model ranks them, under every mix o
   for first in pairs {
     for second in pairs {
       expect_the_models_ranking([first, second], limits.tolerance())
+    }
+  }
+}
+
+// An override, whose first step may be `**`.
+data Rule { steps: List<Text>, tolerance: Tolerance }
+
+fn is_match(pattern: [Text], steps: [Text]) -> Bool {
+  first = pattern.first() else return steps.is_empty()
+  if first == "**" {
+    return is_match(pattern[1..], steps) or (steps.size > 0 and is_match(pattern, steps[1..]))
+  }
+
+  step = steps.first() else return false
+  (first == step or (first == "[*]" and step.starts_with("[")))
+    and is_match(pattern[1..], steps[1..])
+}
+
+fn wins(one: [Text], other: [Text]) -> Bool {
+  if one.last() == other.last() { return wins(one[..one.size - 1], other[..other.size - 1]) }
+  other.last() == "**" or (other.last() == "[*]" and one.last() != "**")
+}
+
+// Returns the rule that judges the floats at these steps, or none if the default does.
+fn rule_for(rules: [Rule], steps: [Text]) -> Rule? {
+  for depth in reverse 0..steps.size + 1 {
+    matching = rules.filter(rule => is_match(rule.steps, steps[..depth]))
+    for rule in matching {
+      if matching.all(other => other == rule or wins(rule.steps, other.steps)) { return rule }
+    }
+  }
+
+  none
+}
+
+// A pattern that was generated alone would seldom match. So this says how to make one from a place
+// in the trees: how many steps to drop from its end, how many to keep behind a `**`, and which
+// indexes to turn into `[*]`.
+data Recipe { place: u8, dropped: u8, kept: u8?, stars: u8, limits: Limits }
+
+fn rules_from(recipes: [Recipe], all: [Place]) -> List<Rule> {
+  var rules = List<Rule>()
+  for recipe in recipes {
+    if all.is_empty() { break }
+    whole = all[recipe.place % all.size].steps
+    var steps = copy whole[..whole.size - recipe.dropped % whole.size]
+    for at in 0..steps.size {
+      if steps[at].starts_with("[") and (recipe.stars >> (at / 2 % 8)) % 2 == 1 {
+        steps[at] = "[*]"
+      }
+    }
+
+    if recipe.kept is some(kept) { steps = [Text("**")].list() + steps.last_items(1 + kept % 4) }
+    if rules.all(rule => rule.steps != steps) {
+      rules.push(Rule { steps, tolerance: recipe.limits.tolerance() })
+    }
+  }
+
+  rules
+}
+
+fn plan_of(default: Tolerance, rules: [Rule]) -> Plan {
+  Plan(default, rules.map(rule => (printed(rule.steps), rule.tolerance)))
+}
+
+fn expect_the_models_answers(twins: [Twins], default: Tolerance, rules: [Rule]) {
+  var tally: List<Count> = [Count { pattern: none, judged: 0, failed: 0 }]
+  for rule in rules {
+    tally.push(Count { pattern: printed(rule.steps), judged: 0, failed: 0 })
+  }
+
+  var faults = List<(Fault, Text?)>()
+  for place in list_places(twins, []) {
+    rule = if place.floats is none { none } else { rule_for(rules, place.steps) }
+    pattern = rule.map(winner => printed(winner.steps))
+    found = place.faults(rule?.tolerance else default)
+    for fault in found { faults.push((fault, pattern)) }
+    for edit count in tally {
+      if place.floats is not none and count.pattern == pattern {
+        count.judged += 1
+        count.failed += found.size
+      }
+    }
+  }
+
+  first =
+    faults.min_by(((fault, _)) => fault.rank).map(((fault, pattern)) => (fault.location, pattern))
+  (left, right) = grow_all(twins)
+  plan = plan_of(default, rules)
+  for (worst, counts) in [tally_under(left, right, plan), tally_under(right, left, plan)] {
+    expect counts == tally
+    expect worst.map(found => (found.location(), found.pattern().map(text => Text(text)))) == first
+  }
+}
+
+// With the same shapes and finite floats, so that a finite gap is what's reported.
+fn tamed(twins: [Twins]) -> List<Twins> {
+  twins.map(one => match one {
+    :leaves(left, right) if left.number.is_finite() and right.number.is_finite() =>
+      Twins.leaves(left, right)
+    :rows(inner) | :uneven_rows(inner) => :rows(tamed(inner))
+    :forks(inner, _, _) => :forks(tamed(inner), :one, :over_one)
+    else => :leaves(:hundred, :over_hundred)
+  })
+}
+
+test "a plan's report and tally are the model's, from either side and in any order" (
+  wild: List<Twins>,
+  default: Limits,
+  recipes: List<Recipe>,
+  seed: u64,
+) {
+  for twins in [wild, tamed(wild)] {
+    var rules = rules_from(recipes, list_places(twins, [])), rng = random.new(seed)
+    expect_the_models_answers(twins, default.tolerance(), rules)
+    rng.shuffle(edit rules)
+    expect_the_models_answers(twins, default.tolerance(), rules)
+  }
+}
+
+// Generated rules seldom meet at one place.
+test "any two patterns that match one place are settled as the model settles them" {
+  leaves: List<Twins> = [:leaves(:one, :over_one), :leaves(:zero, :zero)]
+  twins: List<Twins> = [:rows(leaves), :rows(leaves)]
+  limits = Limits { absolute: :tight, relative: :unused, ulps: :unused }
+
+  var recipes = List<Recipe>()
+  for dropped in [u8(0), 1, 2] {
+    for kept in [some(u8(0)), 1, 2, none] {
+      for stars in [u8(0), 1, 2, 3] {
+        recipes.push(Recipe { place: 0, dropped, kept, stars, limits })
+      }
+    }
+  }
+
+  rules = rules_from(recipes, list_places(twins, []))
+  for first in rules {
+    for second in rules {
+      if first != second {
+        expect_the_models_answers(twins, Tolerance {}, [first, second])
+      }
+    }
+  }
+}
+
+test "a plan whose tolerances are all the same reports what that tolerance does" (
+  wild: List<Twins>,
+  limits: Limits,
+  recipes: List<Recipe>,
+) {
+  tolerance = limits.tolerance()
+  for twins in [wild, tamed(wild)] {
+    (left, right) = grow_all(twins)
+    rules = rules_from(recipes, list_places(twins, [])).map(rule => Rule { ..rule, tolerance })
+    alone = compare(left, right, tolerance)
+    planned = compare_under(left, right, plan_of(tolerance, rules))
+    expect planned?.path() == alone?.path()
+    expect planned.map(worst => "{worst.difference}") == alone.map(worst => "{worst.difference}")
+  }
+}
+
+fn loosened(tight: Tolerance, more: Tolerance) -> Tolerance {
+  Tolerance {
+    absolute: max(tight.absolute, more.absolute),
+    relative: max(tight.relative, more.relative),
+    ulps: max(tight.ulps, more.ulps),
+    nan_matches_nan: tight.nan_matches_nan or more.nan_matches_nan,
+  }
+}
+
+// Few generated trees pass, so this also asks that no tolerance fails more pairs than it did.
+test "loosening any of a plan's tolerances never fails another pair" (
+  wild: List<Twins>,
+  limits: Limits,
+  recipes: List<Recipe>,
+  more: Limits,
+) {
+  for twins in [wild, tamed(wild)] {
+    (left, right) = grow_all(twins)
+    default = limits.tolerance()
+    rules = rules_from(recipes, list_places(twins, []))
+    var looser_plans: List<Plan> = [plan_of(loosened(default, more.tolerance()), rules)]
+    for at, rule in rules {
+      var looser = copy rules
+      looser[at].tolerance = loosened(rule.tolerance, more.tolerance())
+      looser_plans.push(plan_of(default, looser))
+    }
+
+    (worst, before) = tally_under(left, right, plan_of(default, rules))
+    for plan in looser_plans {
+      expect worst is not none or is_close_under(left, right, plan)
+      for at, count in tally_under(left, right, plan).1 {
+        expect count.judged == before[at].judged and count.failed <= before[at].failed
+      }
     }
   }
 }
