@@ -150,7 +150,7 @@ fn Pairs.item<T: Comparable>(edit self, index: Size, left: T, right: T) {
 }
 
 fn Pairs.items<T: Comparable>(edit self, left: [T], right: [T]) {
-  claim if left.size == right.size { @has_compared(left.size, old self, left, right) }
+  claim @has_compared(left.size, old self, left, right)
 
   if left.size != right.size {
     return @note(discrepancy.between_sizes(left.size, right.size))
@@ -166,9 +166,7 @@ fn Pairs.items<T: Comparable>(edit self, left: [T], right: [T]) {
 
 // A deque's items may wrap around its storage, so they can't be passed as one slice.
 fn Pairs.deque_items<T: Comparable>(edit self, left: Deque<T>, right: Deque<T>) {
-  claim if left.size == right.size {
-    @has_compared(left.size, old self, left.items(), right.items())
-  }
+  claim @has_compared(left.size, old self, left.items(), right.items())
 
   if left.size != right.size {
     return @note(discrepancy.between_sizes(left.size, right.size))
@@ -190,10 +188,15 @@ spec fn Pairs.has_compared<T: Comparable>(
   left: [T],
   right: [T],
 ) -> Bool {
-  require count <= left.size, count <= right.size
+  require count <= left.size
 
   if start.judge is :single(tolerance) and start.worst is none {
-    identical(@judge, start.judge) and is_worst_of_first(count, @worst, left, right, tolerance)
+    identical(@judge, start.judge)
+      and if left.size == right.size {
+        is_worst_of_first(count, @worst, left, right, tolerance)
+      } else {
+        @worst is some(worst) and identical(worst, discrepancy.between_sizes(left.size, right.size))
+      }
   }
 }
 

@@ -51,6 +51,10 @@ pub type Walk {
   default_score: Score = Score {},
   override_scores: List<Score>,
 }
+  claim @override_scores.size == @plan.overrides.size
+  claim every winner in @winners {
+    if winner is some(at) { at < @plan.overrides.size }
+  }
 
 pub fn Walk.new(plan: Plan) -> Walk {
   Walk { plan, override_scores: List.filled(plan.overrides.size, Score {}) }
@@ -58,8 +62,9 @@ pub fn Walk.new(plan: Plan) -> Walk {
 
 // A match here is deeper than any before it. Without one, the enclosing place's tolerance goes on.
 pub fn Walk.enter(edit self, take step: Step) {
+  enclosing = @winner()
   @path.push(step)
-  @winners.push(best_match(@plan.overrides, @path) else @winner())
+  @winners.push(best_match(@plan.overrides, @path) else enclosing)
 }
 
 // Undoes the last `enter`, and returns its step.
