@@ -1,5 +1,7 @@
 // Patterns, which name places in a structure as a location prints, such as `bodies[*].mass`.
 
+part proofs/precedence
+
 import error
 import ./discrepancy { Step }
 

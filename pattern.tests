@@ -64,3 +64,12 @@ test "a short text is accepted exactly when some steps print that way" {
     expect (text, complaint(text) == "accepted") == (text, written.has(text))
   }
 }
+
+// A plan finds repeats by their texts, which is enough only if no two texts mean the same.
+test "no two short texts are read as the same pattern" {
+  var seen = Set<(Bool, List<Selector>)>()
+  for text in all_texts(6) {
+    pattern = parse(text) catch _ { continue }
+    expect seen.add((pattern.starts_anywhere, pattern.selectors))
+  }
+}

@@ -1,5 +1,7 @@
 // Plans, which give each part of a structure its own tolerance.
 
+part proofs/choice
+
 import ./discrepancy { Discrepancy, Step }
 import ./floats { Binary, Tolerance }
 import ./pattern { Pattern, PatternError, parse }
@@ -26,8 +28,12 @@ pub fn Plan.new(default: Tolerance, overrides: [(Text, Tolerance)]) -> Plan fail
 
 // Of the overrides that match the very place that `path` leads to, returns the winner's position.
 fn best_match(overrides: [Override], path: [Step]) -> Size? {
+  claim is_best_match(result, overrides, path)
+
   var best: Size? = none
   for at, override in overrides {
+    invariant is_best_match(best, overrides[..at], path)
+
     if not override.pattern.matches(path) { continue }
     if best is some(rival) and not override.pattern.beats(overrides[rival].pattern) { continue }
     best = at
@@ -52,9 +58,10 @@ pub type Walk {
   override_scores: List<Score>,
 }
   claim @override_scores.size == @plan.overrides.size
-  claim every winner in @winners {
-    if winner is some(at) { at < @plan.overrides.size }
-  }
+  claim @winners.size == @path.size
+
+  // Which one applies depends only on the place, and not on where the walk has been before.
+  claim every at, winner in @winners { winner == winner_at(@plan.overrides, @path[..at + 1]) }
 
 pub fn Walk.new(plan: Plan) -> Walk {
   Walk { plan, override_scores: List.filled(plan.overrides.size, Score {}) }

@@ -1,5 +1,5 @@
-// Counts how often two floats are judged. Each function here goes through `check`, and so through
-// `compare`. containers.stet shows that no pair is left out.
+// Counts how often two floats are judged. Each function here that has one tolerance goes through
+// `compare`, and containers.stet shows that it leaves no pair out.
 
 part of proved
 
@@ -52,4 +52,10 @@ pub fn a_variant_takes_one_pass(a: Signal, b: Signal, tolerance: Tolerance) {
     <= if a is :sampled(_, _, samples) { 1 + samples.size } else { 0 }
 
   approx.check(a, b, tolerance)
+}
+
+pub fn a_tally_takes_one_pass(a: List<F64>, b: List<F64>, plan: approx.Plan) -> List<approx.Count> {
+  claim floats.is_close.calls.size <= a.size
+
+  approx.tally_under(a, b, plan).1
 }
