@@ -31,6 +31,12 @@ pub type PatternProblem = pattern.PatternProblem
 
 // Returns the worst discrepancy between the two values, or none if they're close.
 pub fn compare<T: Comparable>(left: T, right: T, tolerance: Tolerance) -> Discrepancy? {
+  worst_between(left, right, tolerance)
+}
+
+// This runs for every part and item. Inlining it saves time, and stack at each level of a
+// structure.
+inline fn worst_between<T: Comparable>(left: T, right: T, tolerance: Tolerance) -> Discrepancy? {
   var pairs = Pairs { judge: :single(tolerance) }
   left.pair_parts(right, edit pairs)
   pairs.worst
@@ -92,7 +98,7 @@ type Judge = single(Tolerance) | planned(Box<Walk>)
 // Compares two corresponding parts, which a location will call `name`.
 pub fn Pairs.part<T: Comparable>(edit self, name: Str, left: T, right: T) {
   :single(tolerance) = @judge else return @follow(:part(name), left, right)
-  if compare(left, right, tolerance) is some(found) { @note_inside(:part(name), found) }
+  if worst_between(left, right, tolerance) is some(found) { @note_inside(:part(name), found) }
 }
 
 // Compares two parts that no tolerance applies to, such as names or counts, with `==`.
@@ -146,7 +152,7 @@ fn Pairs.walk(self) -> edit Walk {
 
 fn Pairs.item<T: Comparable>(edit self, index: Size, left: T, right: T) {
   :single(tolerance) = @judge else return @follow(:item(index), left, right)
-  if compare(left, right, tolerance) is some(found) { @note_inside(:item(index), found) }
+  if worst_between(left, right, tolerance) is some(found) { @note_inside(:item(index), found) }
 }
 
 fn Pairs.items<T: Comparable>(edit self, left: [T], right: [T]) {
