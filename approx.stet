@@ -134,15 +134,25 @@ fn Pairs.floats<T: floats.Binary>(edit self, left: T, right: T) {
   if verdict is some(found) { @note(found) }
 }
 
-// Under a plan, compares the two values that `step` leads to. One Pairs serves every level, so what
-// it has found so far is set aside meanwhile.
+// Under a plan, compares the two values that `step` leads to. One Pairs serves every level, so the
+// walk holds its earlier finding meanwhile. The three functions stay apart to save stack.
 fn Pairs.follow<T: Comparable>(edit self, take step: Step, left: T, right: T) {
-  hint.no_inline()  // A comparison with one tolerance shouldn't pay for this one's stack.
-  earlier = @worst.take()
-  @walk().enter(step)
+  hint.no_inline()
+  @enter(step)
   left.pair_parts(right, edit self)
-  taken = @walk().leave()
-  if replace(edit @worst, earlier) is some(found) { @note_inside(taken, found) }
+  @leave()
+}
+
+fn Pairs.enter(edit self, take step: Step) {
+  hint.no_inline()
+  earlier = @worst.take()
+  @walk().enter(step, earlier)
+}
+
+fn Pairs.leave(edit self) {
+  hint.no_inline()
+  (step, earlier) = @walk().leave()
+  if replace(edit @worst, earlier) is some(found) { @note_inside(step, found) }
 }
 
 fn Pairs.walk(self) -> edit Walk {

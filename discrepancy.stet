@@ -53,7 +53,17 @@ pub type Discrepancy {
   pub readonly difference: Difference,
   // The pattern of the override that judged the pair. It's shared, since many pairs may fail.
   override: Frozen<Text>? = none,
-  severity: Severity,
+  // For finite floats, how many times looser their tolerance would have to be. The rest of the
+  // severity isn't stored, since each level of a structure has a Discrepancy's room on the stack.
+  excess: F64 = 0.0,
+}
+
+fn Discrepancy.severity(self) -> Severity {
+  match @difference {
+    :too_far(_, _, gap) => Severity { tier: 0, excess: @excess, absolute: gap.absolute }
+    :not_finite(_, _) => Severity { tier: 1 }
+    :sizes(_, _) | :mismatch(_, _) => Severity { tier: 2 }
+  }
 }
 
 pub Discrepancy is Shown {
@@ -99,29 +109,25 @@ pub fn inside(take step: Step, take found: Discrepancy) -> Discrepancy {
   found
 }
 
-pub fn is_worse(one: Discrepancy, other: Discrepancy) -> Bool { one.severity > other.severity }
+pub fn is_worse(one: Discrepancy, other: Discrepancy) -> Bool { one.severity() > other.severity() }
 
 pub fn between_sizes(left: Size, right: Size) -> Discrepancy {
-  Discrepancy { difference: :sizes(left, right), severity: Severity { tier: 2 } }
+  Discrepancy { difference: :sizes(left, right) }
 }
 
 pub fn mismatch(left: Str, right: Str) -> Discrepancy {
-  Discrepancy { difference: :mismatch(left, right), severity: Severity { tier: 2 } }
+  Discrepancy { difference: :mismatch(left, right) }
 }
 
 // Returns none if the two floats are close.
 pub fn between_floats<T: Binary>(left: T, right: T, tolerance: Tolerance) -> Discrepancy? {
   if floats.is_close(left, right, tolerance) { return none }
   if not floats.are_finite(left, right) {
-    difference = Difference.not_finite(F64(left), F64(right))
-    return Discrepancy { difference, severity: Severity { tier: 1 } }
+    return Discrepancy { difference: :not_finite(F64(left), F64(right)) }
   }
 
   gap = floats.gap_between(left, right)
-  Discrepancy {
-    difference: :too_far(F64(left), F64(right), gap),
-    severity: Severity { tier: 0, excess: excess(gap, tolerance), absolute: gap.absolute },
-  }
+  Discrepancy { difference: :too_far(F64(left), F64(right), gap), excess: excess(gap, tolerance) }
 }
 
 // Meeting any one limit would be enough, so this goes by the one that's missed by the least.

@@ -54,6 +54,8 @@ pub type Walk {
   path: List<Step> = [],
   // For each step of the path, the override that applies there, or none for the default.
   winners: List<Size?> = [],
+  // For each step of the path, the worst that had been found beside it.
+  set_aside: List<Discrepancy?> = [],
   default_score: Score = Score {},
   override_scores: List<Score>,
 }
@@ -68,16 +70,21 @@ pub fn Walk.new(plan: Plan) -> Walk {
 }
 
 // A match here is deeper than any before it. Without one, the enclosing place's tolerance goes on.
-pub fn Walk.enter(edit self, take step: Step) {
+pub fn Walk.enter(edit self, take step: Step, take earlier: Discrepancy?) {
   enclosing = @winner()
+  @set_aside.push(earlier)
   @path.push(step)
   @winners.push(best_match(@plan.overrides, @path) else enclosing)
 }
 
-// Undoes the last `enter`, and returns its step.
-pub fn Walk.leave(edit self) -> Step {
+// Undoes the last `enter`, and returns what it was given.
+pub fn Walk.leave(edit self) -> (Step, Discrepancy?) {
   _ = @winners.pop()
-  @path.pop() else panic("a walk left a place that it hadn't entered")
+  (some(step), some(earlier)) = (@path.pop(), @set_aside.pop()) else {
+    panic("a walk left a place that it hadn't entered")
+  }
+
+  (step, earlier)
 }
 
 fn Walk.winner(self) -> Size? { try @winners.last() }

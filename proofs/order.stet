@@ -30,7 +30,7 @@ spec fn loosening_needed(gap: Gap, tolerance: Tolerance) -> F64 {
 
 // Whether the hidden severity is the right one for what's reported.
 pub spec fn is_graded(found: Discrepancy, tolerance: Tolerance) -> Bool {
-  Severity { tier, excess: needed, absolute } = found.severity
+  Severity { tier, excess: needed, absolute } = found.severity()
   match found.difference {
     :too_far(_, _, gap) =>
       tier == 0 and identical((needed, absolute), (loosening_needed(gap, tolerance), gap.absolute))

@@ -1,7 +1,7 @@
 // A `pair_parts` can't count its calls, since it has no effects. So these tests nest each container
 // 200 deep. If one looked at an item twice, a comparison would take 2^200 steps, and the test would
 // run out of time.
-import approx { Comparable, Pairs, Tolerance, compare }
+import approx { Comparable, Pairs, Plan, Tolerance, compare, tally_under }
 
 const depth = 200
 
@@ -62,4 +62,20 @@ test "every container looks at a failing item once, however it fails" {
 
   worst = compare(nested(holder, [1.0]), nested(holder, core), Tolerance {})
   expect worst?.location() == some(level.repeat(depth) + "core" + last_step)
+}
+
+test "under a plan, every container has its item judged once" {
+  holder = each(Holder.all)
+  plan = Plan(Tolerance {}, [("**.in", Tolerance {}), ("**.core[1]", Tolerance { absolute: 1.0 })])
+
+  (_, tally) = tally_under(nested(holder, [1.0, 1.0]), nested(holder, [2.0, 2.0]), plan)
+  expect tally.map(count => (count.judged, count.failed)) == [(0, 0), (1, 1), (1, 0)]
+}
+
+test "a shared value is judged once for each path to it, by that path's tolerance" {
+  shared = Frozen.of(1.0)
+  plan = Plan(Tolerance {}, [("[1]", Tolerance {})])
+
+  (_, tally) = tally_under([shared; 3], [shared; 3], plan)
+  expect tally.map(count => count.judged) == [2, 1]
 }

@@ -1,0 +1,7 @@
+#!/bin/sh
+# Compares the deepest structures that README.md allows, and some wide ones, in a built program.
+# If the time under a plan grew with the square of a size, this would run for far too long.
+set -eu
+mkdir -p tmp
+stet build tests/large/main.stet -o tmp/large
+timeout 60 tmp/large

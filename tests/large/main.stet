@@ -1,0 +1,44 @@
+// The program that test/large.sh builds and runs. It panics at a wrong answer.
+import approx { Comparable, Pairs, Plan, Tolerance }
+
+data Node { mass: F64, next: Box<Node>? = none }
+
+Node is Comparable {
+  fn pair_parts(self, other: Node, edit pairs: Pairs) {
+    pairs.part("mass", @mass, other.mass)
+    pairs.part("next", @next, other.next)
+  }
+}
+
+// The masses rise toward the far end, so against zeros each node's is the worst so far.
+fn chain(size: Int, rise: F64) -> Node {
+  var node = Node { mass: rise * F64(size) }
+  for at in reverse 1..size { node = Node { mass: rise * F64(at), next: Box.of(node) } }
+  node
+}
+
+fn confirm(what: Str, holds: Bool) {
+  if not holds { panic("wrong: {what}") }
+}
+
+fn main() {
+  exact = Tolerance {}
+  loose = Tolerance { absolute: 0.5 }
+
+  alone = approx.compare(chain(300_000, 1.0), chain(300_000, 0.0), exact)
+  confirm("a deep list", alone?.path().size == 300_000)
+
+  depth = 200_000
+  by_name = Plan(exact, [("**.mass", loose), ("**.next.mass", loose)])
+  (worst, tally) = approx.tally_under(chain(depth, 1.0), chain(depth, 0.0), by_name)
+  confirm("a deep report", worst?.path().size == depth and worst?.pattern() == "**.next.mass")
+  confirm("a deep tally", tally.map(count => count.failed) == [0, 1, depth - 1])
+
+  rising = List.filled_by(5_000_000, at => F64(at))
+  zeros = List.filled(rising.size, 0.0)
+  (_, wide) = approx.tally_under(rising, zeros, Plan(exact, [("[*]", loose), ("[0]", exact)]))
+  confirm("a wide tally", wide.map(count => count.judged) == [0, rising.size - 1, 1])
+
+  many = Plan(exact, List.filled_by(200_000, at => ("[{at}]", loose)))
+  confirm("many overrides", approx.is_close_under([0.0, 0.0], [0.5, 0.5], many))
+}
