@@ -1,5 +1,5 @@
 # approx
-Approximate equality for floats, and for structures that contain them, in Stet. Use it to check results against references, or to decide when a solver should stop. A failed comparison reports the worst discrepancy and where it lies.
+Approximate equality for floats, and for structures that contain them, in Stet. Use it to check results against references, or to decide when a solver should stop. A failed comparison reports the worst discrepancy and where it lies. A [plan](#plans) gives each part of a structure its own tolerance.
 
 Add it to your project with `stet add PATH/TO/THIS/FOLDER local/approx`. Then:
 
@@ -72,16 +72,58 @@ test "records and variants" {
 }
 ```
 
-A part that your function leaves out isn't compared, and the sides can only be swapped if it treats them alike. Write `pub Body is Comparable` if other modules compare Bodies.
+An exact part goes by `==`, so `nan_matches_nan` doesn't reach it. A part that your function leaves out isn't compared, and the sides can only be swapped if it treats them alike. Write `pub Body is Comparable` if other modules compare Bodies.
 
 ## The report
 A `Discrepancy` prints as one line, with control characters as escapes such as `\u{a}`. `location()` says where it is as text, and `path()` as a list of `:part(name)` and `:item(index)` steps, with indexes from 0. A failed test prints its fields, beginning with those steps. Its `difference` is one of these, from the worst to the mildest:
 
 1. `:sizes(left, right)` or `:mismatch(left, right)`: the shapes differ, or an exact part does. The items of sequences of different sizes aren't compared.
 2. `:not_finite(left, right)`: an infinity or a NaN has no match.
-3. `:too_far(left, right, gap)`: finite floats meet no limit, and `gap` has their distance by each measure. The worst of these is the one that would need the whole tolerance multiplied by the most to pass. Ties go to the larger absolute difference, which also decides when every limit is zero. The multiple is rounded to an F64, and a difference or a multiple that overflows counts as infinite.
+3. `:too_far(left, right, gap)`: finite floats meet no limit, and `gap` has their distance by each measure. The worst of these is the one that would need the whole of its own tolerance multiplied by the most to pass. Ties go to the larger absolute difference, which also decides when every limit is zero. The multiple is rounded to an F64, and a difference or a multiple that overflows counts as infinite.
 
 Any tie that's left goes to the first pair that was compared.
+
+## Plans
+Parts that have different units need different limits. A `Plan` is a default tolerance and any number of overrides, each a pattern with a tolerance. Build it once, and use it for any number of comparisons. Your own types need nothing more.
+
+```stet
+test "a tolerance for each part" {
+  plan = approx.Plan(Tolerance { relative: 1e-9 }, [
+    ("[*].position", Tolerance { absolute: 0.001 }),
+    ("**.radius", Tolerance { absolute: 1.0 }),
+  ])
+
+  earth = Body { name: "Earth", position: [1.0, 0.0, 0.0], shape: :ball(6371.0) }
+  moved = Body { ..earth, position: [1.0, 0.0004, 0.0] }
+  approx.check_under([earth], [moved], plan)
+
+  (worst, tally) = approx.tally_under([earth], [Body { ..moved, shape: :ball(6400.0) }], plan)
+  expect worst?.pattern() == "**.radius"
+  expect tally.map(count => (count.judged, count.failed)) == [(0, 0), (3, 0), (1, 1)]
+}
+```
+
+`is_close_under`, `compare_under` and `check_under` are the three calls above, with a plan in place of the tolerance. `tally_under` returns the worst `Discrepancy` together with a tally.
+
+**Patterns** are written as a location prints, such as `bodies[2].mass`. `[*]` stands for any index. A leading `**` stands for any number of steps, even none, as in `**.mass` or `**[0]`. Names match whole. **A name that's empty, or has a dot, a square bracket or a star, can't be written.** A pattern covers each place that it matches, and everything inside it.
+
+**Which tolerance applies** never depends on the order of the overrides:
+1. Of the overrides that cover a pair of floats, the one that matches the deepest place wins. So `**.mass` beats `[0]` at `[0].mass`.
+2. If several match that place, read them from the last step backward. At the first difference, an index beats `[*]`, and anything beats `**`, even the start of a pattern. So `[*][1]` beats `[0][*]`, and `mass` beats `**.mass`.
+3. Where none covers the pair, the default applies.
+
+The winner replaces the whole tolerance, including `nan_matches_nan`. No override excuses a difference in shape or in an exact part.
+
+**Building a plan fails** with a `PatternError` if a pattern is malformed, has no step or is given twice. It has the `pattern`, and a `problem` of `:malformed`, `:no_step` or `:repeated`. An index is written as it prints, so `[01]` is malformed.
+
+**The report** names the override that judged its pair, if one did. `pattern()` returns that pattern, and the printed line ends with it, as in `at [0].mass: 1 vs NaN under [*].mass`.
+
+**The tally** is a list of `Count`s: the default's, and then each override's in the order given. Each has its `pattern` (none for the default), how many pairs of floats it `judged`, and how many of those `failed`. Equal pairs count. Floats in exact parts, or left unpaired by a difference in shape, don't. An override that judges nothing isn't an error, since a list may be empty, so look for a zero to catch a misspelt pattern.
+
+## Limits
+- **Depth.** Comparison recurses, and panics if it runs out of stack. In a built program, which has 64 MiB, a linked list of 300,000 simple nodes works, or of 200,000 under a plan, and one of 500,000 doesn't. The exact limit depends on your `pair_parts` and on the build. Allow half as many in a test, and half again if each node holds the next in a list.
+- **Shared values.** A `Frozen` is compared, and counted in a tally, once for each path that leads to it. So a tree that shares both children at every level takes time that doubles with its depth.
+- **Time** is otherwise in proportion to the structure's size. Under a plan, each part and item is tried against every pattern, so it's also in proportion to the plan's size.
 
 ## What's proved
 The laws are in proved.stet and proofs/.
@@ -93,22 +135,28 @@ The laws are in proved.stet and proofs/.
 - A report gives the two floats, each on its own side, and those same three distances. For F64s, none of those is within its limit.
 - For F64s, a relative limit under 1 never by itself accepts opposite signs, or zero against another number.
 
-**Containers.** For items of any type, and so for any nesting, as long as the comparison returns:
+**Containers,** with one tolerance. For items of any type, and so for any nesting, as long as the comparison returns:
 - A list, a slice, an array or a deque passes exactly when the sizes match and every pair passes. Otherwise the report gives the two sizes, or else it's a failing pair's report with that pair's index in front, and no other pair's ranks above it.
 - An optional, a `Box` or a `Frozen` gets the report of what it holds. None matches only none.
 - `is_close`, `compare` and `check` agree.
 
 For lists of F64s, swapping and loosening are also proved to be as safe as for single floats. One sample variant, which uses `part`, `exact` and `mismatch`, is proved to pass exactly when its cases and parts match. Nothing is proved of your own `pair_parts`.
 
-**Ranking.** Two discrepancies of any kinds rank in the order given above. For lists of F64s, it's also proved that no pair outranks the report in that order, and so:
+**Ranking,** with one tolerance. Two discrepancies of any kinds rank in the order given above. For lists of F64s, it's also proved that no pair outranks the report in that order, and so:
 - A finite gap is never reported while a finite float is paired with a NaN or an infinity.
 - If `absolute` is the only limit, and the report is of a finite gap, raising the limit to that difference makes every pair pass.
 
-**One pass.** A list, slice, array or deque of F64s has no more pairs judged than it has items. The same goes for a single float, for one inside an optional, a `Box` and a `Frozen`, and for the floats of the sample variant.
+**One pass.** A list, slice, array or deque of F64s has no more pairs judged than it has items. The same goes for a single float, for one inside an optional, a `Box` and a `Frozen`, and for the floats of the sample variant. Under a plan, it's proved for the tally of a list of F64s.
+
+**Plans.** For any patterns, once they've been read:
+- The override that's chosen at a place is the one that the rules above give. It depends only on the steps that lead there, and the same pattern is chosen in any order of the overrides.
+- A pair of F64s there gets the verdict and the report that the chosen tolerance alone would give it, with the override's pattern added. It's counted once, for that tolerance and no other.
+
+That a comparison takes the right steps to each pair, and puts the findings together, is only tested.
 
 The claims about arrays are proved at a few sample sizes. An array of any size runs the same code as a slice, whose claims cover every size.
 
-No index, sum or conversion in the package can fail. A structure that's nested deeply enough can still overflow the stack.
+No index, sum or conversion in the package can fail, unless a tally counts past 2^63. A structure that's nested deeply enough can still overflow the stack.
 
 ## What's only tested
 - That the rounded ratio is the true one or an F64 next to it, and so that a pair which meets the relative limit always passes. The claims only give its formula. All three measures are checked against exact arithmetic, for F64s and F32s.
@@ -116,7 +164,10 @@ No index, sum or conversion in the package can fail. A structure that's nested d
 - That a tie goes to the first pair, and that the multiple by which a gap is ranked is never NaN.
 - Which part of a record or a variant is reported, and under what name. That's checked against a slow model on generated trees, and by examples.
 - One pass through nested containers, by nesting each kind 200 deep.
+- Whole comparisons under a plan: the report, the tally, swapping the sides, loosening a tolerance, and that a plan of equal tolerances agrees with that tolerance alone. They're checked on generated trees and plans, the first three against the slow model.
+- Which texts are patterns, and that no two mean the same. Every text of up to six characters is tried, from one or two of each kind.
+- The depths above, and the time that a plan takes on deep and wide structures (test/large.sh).
 - The text of a report and of a location, what a failed test shows, and comparing an F32 with an F64.
 
 ## What's checked at run time
-That a limit isn't negative or NaN, wherever your code builds a `Tolerance` from a number that the compiler can't show to be valid.
+That a limit isn't negative or NaN, wherever your code builds a `Tolerance` from a number that the compiler can't show to be valid. And that a comparison under a plan keeps its plan, and leaves only the places that it entered.

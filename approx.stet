@@ -2,10 +2,13 @@
 //
 // Two finite floats are close if they meet any one of a Tolerance's limits. Structures are close if
 // their shapes match and every pair of floats is close. To cover a type of your own, make it
-// Comparable.
+// Comparable. To give each part its own tolerance, build a Plan.
 //
 // Closeness isn't transitive: a can be close to b, and b to c, while a is far from c. So don't
 // sort, group or deduplicate by it.
+//
+// Comparison recurses, so a structure that's some 100,000 levels deep may overflow the stack. A
+// Frozen is compared once for each path that leads to it.
 
 pub module
 
