@@ -7,8 +7,8 @@
 // Closeness isn't transitive: a can be close to b, and b to c, while a is far from c. So don't
 // sort, group or deduplicate by it.
 //
-// Comparison recurses, so a structure that's some 100,000 levels deep may overflow the stack. A
-// Frozen is compared once for each path that leads to it.
+// Comparison recurses, so a structure that's over 50,000 levels deep may overflow the stack. A
+// Frozen is compared once for each path that leads to it. README.md has more on both limits.
 
 pub module
 
