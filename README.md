@@ -121,7 +121,7 @@ The winner replaces the whole tolerance, including `nan_matches_nan`. No overrid
 **The tally** is a list of `Count`s: the default's, and then each override's in the order given. Each has its `pattern` (none for the default), how many pairs of floats it `judged`, and how many of those `failed`. Equal pairs count. Floats in exact parts, or left unpaired by a difference in shape, don't. An override that judges nothing isn't an error, since a list may be empty, so look for a zero to catch a misspelt pattern.
 
 ## Limits
-- **Depth.** Comparison recurses, and panics if it runs out of stack. In a built program, which has 64 MiB, a linked list of 300,000 simple nodes works, or of 200,000 under a plan, and one of 500,000 doesn't. The exact limit depends on your `pair_parts` and on the build. Allow a third as many in a test, and half as many if each node holds the next in a list.
+- **Depth.** Comparison recurses, and panics if it runs out of stack. In a built program, which has 64 MiB, a linked list of 300,000 simple nodes works, with or without a plan, and one of 500,000 doesn't. The exact limit depends on your `pair_parts` and on the build. Allow a third as many in a test, and a quarter as many if each node holds the next in a list.
 - **Shared values.** A `Frozen` is compared, and counted in a tally, once for each path that leads to it. So a tree that shares both children at every level takes time that doubles with its depth.
 - **Time** is otherwise in proportion to the structure's size. Under a plan, each part and item is tried against every pattern, so it's also in proportion to the plan's size.
 
@@ -166,7 +166,7 @@ No index, sum or conversion in the package can fail, unless a tally counts past 
 - One pass through nested containers, by nesting each kind 200 deep.
 - Whole comparisons under a plan: the report, the tally, swapping the sides, loosening a tolerance, and that a plan of equal tolerances agrees with that tolerance alone. They're checked on generated trees and plans, the first three against the slow model.
 - Which texts are patterns, and that no two mean the same. Every text of up to six characters is tried, from one or two of each kind.
-- That a built program handles linked lists of 300,000 nodes, and 200,000 under a plan, and that a plan stays quick on deep and wide structures (test/large.sh).
+- That a built program handles a linked list of 300,000 nodes, and that a plan stays quick on deep and wide structures (test/large.sh).
 - The text of a report and of a location, what a failed test shows, and comparing an F32 with an F64.
 
 ## What's checked at run time

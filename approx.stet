@@ -14,7 +14,6 @@ pub module
 
 must only panic explicitly
 
-import hint
 import type_parts { Array, Optional, Slice }
 import ./discrepancy
 import ./floats
@@ -101,7 +100,7 @@ type Judge = single(Tolerance) | planned(Box<Walk>)
 // Compares two corresponding parts, which a location will call `name`.
 pub fn Pairs.part<T: Comparable>(edit self, name: Str, left: T, right: T) {
   :single(tolerance) = @judge else return @follow(:part(name), left, right)
-  if worst_between(left, right, tolerance) is some(found) { @note_inside(:part(name), found) }
+  if worst_between(left, right, tolerance) is some(found) { @note_part(name, found) }
 }
 
 // Compares two parts that no tolerance applies to, such as names or counts, with `==`.
@@ -121,11 +120,9 @@ fn Pairs.note(edit self, take found: Discrepancy) {
   @worst = found
 }
 
-// Notes what was found one step in. If this were inlined, each level of a structure would need more
-// of the stack.
-fn Pairs.note_inside(edit self, take step: Step, take found: Discrepancy) {
-  hint.no_inline()
-  @note(discrepancy.inside(step, found))
+// Notes what was found in a part. As a function of its own, it takes no stack during the recursion.
+fn Pairs.note_part(edit self, name: Str, take found: Discrepancy) {
+  @note(discrepancy.inside(:part(name), found))
 }
 
 fn Pairs.floats<T: floats.Binary>(edit self, left: T, right: T) {
@@ -140,22 +137,19 @@ fn Pairs.floats<T: floats.Binary>(edit self, left: T, right: T) {
 // Under a plan, compares the two values that `step` leads to. One Pairs serves every level, so the
 // walk holds its earlier finding meanwhile. The three functions stay apart to save stack.
 fn Pairs.follow<T: Comparable>(edit self, take step: Step, left: T, right: T) {
-  hint.no_inline()
   @enter(step)
   left.pair_parts(right, edit self)
   @leave()
 }
 
 fn Pairs.enter(edit self, take step: Step) {
-  hint.no_inline()
   earlier = @worst.take()
   @walk().enter(step, earlier)
 }
 
 fn Pairs.leave(edit self) {
-  hint.no_inline()
   (step, earlier) = @walk().leave()
-  if replace(edit @worst, earlier) is some(found) { @note_inside(step, found) }
+  if replace(edit @worst, earlier) is some(found) { @note(discrepancy.inside(step, found)) }
 }
 
 fn Pairs.walk(self) -> edit Walk {
@@ -165,7 +159,9 @@ fn Pairs.walk(self) -> edit Walk {
 
 fn Pairs.item<T: Comparable>(edit self, index: Size, left: T, right: T) {
   :single(tolerance) = @judge else return @follow(:item(index), left, right)
-  if worst_between(left, right, tolerance) is some(found) { @note_inside(:item(index), found) }
+  if worst_between(left, right, tolerance) is some(found) {
+    @note(discrepancy.inside(:item(index), found))
+  }
 }
 
 fn Pairs.items<T: Comparable>(edit self, left: [T], right: [T]) {

@@ -25,10 +25,10 @@ fn main() {
   exact = Tolerance {}
   loose = Tolerance { absolute: 0.5 }
 
-  alone = approx.compare(chain(300_000, 1.0), chain(300_000, 0.0), exact)
-  confirm("a deep list", alone?.path().size == 300_000)
+  depth = 300_000
+  alone = approx.compare(chain(depth, 1.0), chain(depth, 0.0), exact)
+  confirm("a deep list", alone?.path().size == depth)
 
-  depth = 200_000
   by_name = Plan(exact, [("**.mass", loose), ("**.next.mass", loose)])
   (worst, tally) = approx.tally_under(chain(depth, 1.0), chain(depth, 0.0), by_name)
   confirm("a deep report", worst?.path().size == depth and worst?.pattern() == "**.next.mass")
