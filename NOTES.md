@@ -13,6 +13,9 @@ None.
 7. A comparison takes one pass: no pair is visited twice. Under a plan, the tally comes from that same pass, and time still grows in proportion to the structure's size.
 8. Under a plan, each pair of floats is judged once, by exactly one tolerance. Which one depends only on the pair's location and the patterns, and never on the order of the overrides.
 9. A plan whose tolerances are all the same gives the same verdict, location and difference as that tolerance alone.
+10. A scaled plan gives the same verdict, report and tally as a plan that's built from the same patterns, with each of its tolerances scaled by that factor.
+11. Scaling a plan never changes which override judges a pair.
+12. Scaling never lowers a limit, so it never turns a pass into a failure. Scaling by 1 keeps every limit, however large.
 
 ## Other rules
 - A limit is met after rounding. A pair that meets it exactly always passes, and one that misses by less than the limit's last place may too. So 7 and 10 meet a relative tolerance of 0.3, and 1 and -1e-20 meet an absolute one of 1.
@@ -36,3 +39,10 @@ None.
 - An index may have any number of digits. One that no sequence reaches matches nothing.
 - If an override judged the reported pair, the report has its pattern, and its line ends with ` under ` and that pattern.
 - The tally has the pairs of floats that were judged and that failed, for the default and then each override in the order given. Equal pairs count. Floats in exact parts, or left unpaired by a difference in shape, don't. An override that judges nothing isn't an error.
+
+### Scaling
+- Scaling returns a new tolerance or plan. Each of the three limits is multiplied by the factor, and the choice about NaN is kept. In a plan, the default and every override are scaled, and the patterns and their order are kept.
+- The factor is a finite float that's at least 1. Any other is refused with an error that gives it, even if every limit is zero.
+- The limit in last places goes to the whole number that's nearest to the exact product, and a half goes up. The factor counts as the F64 that it is. 1.7 is a little under 17/10, so it takes 5 last places to 8.
+- A limit that grows too large isn't an error. An absolute or a relative one becomes infinite, and one in last places stops at the largest u64. Each of those accepts any two finite floats.
+- Each scaling rounds, so scaling twice can differ from scaling once by the product.
