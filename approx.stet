@@ -22,6 +22,7 @@ import ./plans { Walk }
 
 pub type Tolerance = floats.Tolerance
 pub type Margin = floats.Margin
+pub type FactorError = floats.FactorError
 pub type Gap = floats.Gap
 pub type Discrepancy = discrepancy.Discrepancy
 pub type Difference = discrepancy.Difference

@@ -18,6 +18,48 @@ pub data Tolerance {
   nan_matches_nan: Bool = false,
 }
 
+// A factor that was refused, because it's under 1 or isn't finite.
+pub data FactorError { factor: F64 }
+
+FactorError is Shown {
+  fn text(self) -> Text {
+    "the factor {@factor} isn't a finite number that's at least 1"
+  }
+}
+
+// Returns a tolerance with each limit multiplied by `factor`, and the same choice about NaN. `ulps`
+// goes to the nearest whole number, and a half goes up. A limit that grows too large for its type
+// accepts any two finite floats.
+//
+// Fails unless the factor is finite and at least 1.
+pub fn Tolerance.scaled(self, factor: F64) -> Tolerance fails FactorError {
+  if not (factor.is_finite() and factor >= 1.0) { fail FactorError { factor } }
+
+  Tolerance {
+    ..self,
+    absolute: @absolute * factor,
+    relative: @relative * factor,
+    ulps: scaled_ulps(@ulps, factor),
+  }
+}
+
+// An F64 that's at least 1 is a whole number once it's multiplied by this.
+const factor_unit = 1 << 52
+
+// This multiplies integers, since an F64 would round a count that's over 2^53, and could round a
+// product up to a half. No two floats are as many steps apart as the largest u64, so stopping there
+// changes no verdict.
+fn scaled_ulps(ulps: u64, factor: F64) -> u64 {
+  require factor >= 1.0
+
+  if ulps == 0 { return 0 }
+  if factor >= F64(u64.max_value()) { return u64.max_value() }
+
+  units = i128(factor * F64(factor_unit))
+  product = i128(ulps).mul_div(units, factor_unit, :half_up) else return u64.max_value()
+  u64.of(product) else u64.max_value()
+}
+
 // How far apart two finite floats are, by each of a Tolerance's measures. `absolute` is infinite if
 // the difference is too large for an F64.
 pub data Gap { absolute: F64, relative: F64, ulps: u64 }

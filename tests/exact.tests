@@ -118,3 +118,39 @@ test "every pair of the F32s at the edges of their range" {
     for right in edges { expect_true_thresholds(left, right, :f32) }
   }
 }
+
+fn expect_true_scaled_ulps(ulps: u64, factor: F64) {
+  product = big.Nat.from_u64(ulps).mul(scaled(factor).magnitude)
+  nearest = product.add(scaled(0.5).magnitude).shr(scale)
+  expect Tolerance { ulps }.scaled(factor).ulps == (nearest.to_u64() else u64.max_value())
+}
+
+// The shifts give counts of every width, and factors with few enough bits to land on a half.
+test "last places are scaled by any factor" (ulps: u64, fraction: u64, width: u8, places: u8) {
+  cut = 12 + Int(places) % 52
+  significand = 1.0 + F64(fraction >> cut).ldexp(cut - 64)
+  for exponent in 0..=66 {
+    expect_true_scaled_ulps(ulps >> (width % 64), significand.ldexp(exponent))
+  }
+}
+
+test "last places are scaled at the edges of their range and of the factor's" {
+  counts = [0, 1, 2, 32, 52, 53, 54, 62, 63]
+    .map(exponent => u64(1 << exponent))
+    .flat_map(edge => [edge - 1, edge, edge + 1, edge - 1 + edge].list())
+
+  factors = [
+    1.0,
+    1.5,
+    2.0,
+    1.0.ldexp(52),
+    1.0.ldexp(63),
+    1.0.ldexp(64),
+    1.0.ldexp(75),
+    largest,
+  ].flat_map(edge => [edge.nextafter(1.0), edge, edge.nextafter(largest)].list())
+
+  for ulps in counts {
+    for factor in factors { expect_true_scaled_ulps(ulps, factor) }
+  }
+}

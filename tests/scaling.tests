@@ -1,0 +1,75 @@
+// Scales tolerances, as a user of the package would.
+import approx { FactorError, Tolerance, is_close }
+
+const infinity = F64.infinity()
+const largest = F64.max_value()
+const most_ulps = u64.max_value()
+
+fn above_one(steps: u64) -> F64 { F64.from_bits(1.0.bits() + steps) }
+
+fn scaled_ulps(ulps: u64, factor: F64) -> u64 { Tolerance { ulps }.scaled(factor).ulps }
+
+test "each limit is multiplied, and the choice about NaN is kept" {
+  nan_matches_nan = each(true, false)
+  tolerance = Tolerance { absolute: 0.25, relative: 0.125, ulps: 4, nan_matches_nan }
+
+  expect tolerance.scaled(4.0)
+    == Tolerance { absolute: 1.0, relative: 0.5, ulps: 16, nan_matches_nan }
+  expect is_close(F64.nan(), F64.nan(), tolerance.scaled(4.0)) == nan_matches_nan
+  expect tolerance.scaled(2.0).scaled(2.0) == tolerance.scaled(4.0)
+  expect tolerance.scaled(1.0) == tolerance
+}
+
+test "last places go to the nearest whole number, and a half goes up" {
+  expect [1.125, 1.25, 1.5].map(factor => scaled_ulps(3, factor)) == [3, 4, 5]
+
+  scaled = Tolerance { ulps: 3 }.scaled(1.5)
+  expect is_close(1.0, above_one(5), scaled) and not is_close(1.0, above_one(6), scaled)
+}
+
+test "a tolerance that asks for equality still does" {
+  scaled = Tolerance {}.scaled(each(1000.0, largest))
+  expect scaled == Tolerance {}
+  expect not is_close(1.0, above_one(1), scaled)
+}
+
+test "a count of last places that no F64 holds is scaled exactly" {
+  ulps: u64 = (1 << 53) + 1
+  expect scaled_ulps(ulps, 1.0) == ulps
+  expect scaled_ulps(ulps, 3.0) == 3 * ulps
+  expect scaled_ulps(most_ulps - 1, 1.0) == most_ulps - 1
+}
+
+test "a product that's just under a half goes down" {
+  expect 5.0 * 1.7 == 8.5  // The F64 that's written 1.7 is smaller, and this product is rounded up.
+  expect scaled_ulps(5, 1.7) == 8
+}
+
+test "each scaling rounds" {
+  expect Tolerance { ulps: 1 }.scaled(1.25).scaled(1.25).ulps == 1
+  expect scaled_ulps(1, 1.25 * 1.25) == 2
+}
+
+test "a limit that grows too large accepts any two finite floats, and nothing more" {
+  (tolerance, expected) = each(
+    (Tolerance { absolute: largest }, Tolerance { absolute: infinity }),
+    (Tolerance { relative: largest }, Tolerance { relative: infinity }),
+    (Tolerance { ulps: 1 << 63 }, Tolerance { ulps: most_ulps }),
+  )
+
+  scaled = tolerance.scaled(each(2.0, 1e19, largest))
+  expect scaled == expected and scaled.scaled(2.0) == expected
+  expect is_close(-largest, largest, scaled) and not is_close(largest, infinity, scaled)
+}
+
+test "a factor that's under 1 or isn't finite is refused, and the error gives it" {
+  factor = each(0.5, 0.0, -2.0, F64.nan(), infinity, -infinity, -0.0, 1.0.nextafter(0.0))
+  tolerance = each(Tolerance {}, Tolerance { absolute: 1.0, ulps: 1 })
+  _ = tolerance.scaled(factor) catch FactorError(refusal) {
+    expect refusal.factor.bits() == factor.bits()
+    expect "{refusal}" == "the factor {factor} isn't a finite number that's at least 1"
+    return
+  }
+
+  panic("the factor was accepted")
+}
