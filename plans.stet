@@ -3,7 +3,7 @@
 part proofs/choice
 
 import ./discrepancy { Discrepancy, Step }
-import ./floats { Binary, Tolerance }
+import ./floats { Binary, FactorError, Tolerance }
 import ./pattern { Pattern, PatternError, parse }
 
 // A default tolerance, and overrides for the places that their patterns cover.
@@ -24,6 +24,20 @@ pub fn Plan.new(default: Tolerance, overrides: [(Text, Tolerance)]) -> Plan fail
   }
 
   Plan { default, overrides: Frozen.of(parsed) }
+}
+
+// Returns a plan with the same patterns in the same order, whose default and overrides are each
+// scaled as `Tolerance.scaled` does it.
+//
+// Fails unless the factor is finite and at least 1.
+pub fn Plan.scaled(self, factor: F64) -> Plan fails FactorError {
+  default = @default.scaled(factor)
+  overrides = @overrides.map(override => Override {
+    ..override,
+    tolerance: override.tolerance.scaled(factor),
+  })
+
+  Plan { default, overrides: Frozen.of(overrides) }
 }
 
 // Of the overrides that match the very place that `path` leads to, returns the winner's position.

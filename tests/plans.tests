@@ -183,3 +183,50 @@ test "a lone float is judged by the default" {
   plan = Plan(absolute(1.0), [("**[*]", Tolerance {})])
   expect report(1.0, 2.0, plan) == "close"
 }
+
+test "scaling a plan scales its default and its overrides, and leaves the original" {
+  plan = Plan(absolute(1.0), [("[*].mass", absolute(0.0625))])
+  left = grains([100.0, 0.0, 0.0], 1.0)
+  right = grains([103.0, 0.0, 0.0], 1.25)
+
+  worst = compare_under(left, right, plan.scaled(3.0))
+  expect worst?.location() == "[0].mass" and worst?.pattern() == "[*].mass"
+  expect tally(left, right, plan.scaled(3.0)) == "3/0 1/1"
+
+  for scaled in [plan.scaled(4.0), plan.scaled(2.0).scaled(2.0)] {
+    expect report(left, right, scaled) == "close"
+    expect tally(left, right, scaled) == "3/0 1/0"
+  }
+
+  expect tally(left, right, plan) == "3/1 1/1"
+}
+
+test "each of a scaled plan's tolerances keeps its own choice about NaN" {
+  plan = Plan(Tolerance { absolute: 1.0, nan_matches_nan: true }, [("[1]", absolute(2.0))])
+  left = [nan, nan, 5.0]
+  right = [nan, nan, 14.0]
+
+  expect report(left, right, plan.scaled(10.0)) == "at [1]: NaN vs NaN under [1]"
+  expect tally(left, right, plan.scaled(10.0)) == "2/0 1/1"
+}
+
+test "a plan refuses the factors that a tolerance does, with or without overrides" {
+  factor = each(0.5, 0.0, -2.0, nan, F64.infinity())
+  _ = each(plan_of([]), plan_of(["mass"])).scaled(factor) catch approx.FactorError(refusal) {
+    expect refusal.factor.bits() == factor.bits()
+    return
+  }
+
+  panic("the factor was accepted")
+}
+
+test "several threads can scale one plan at once" {
+  plan = Plan(Tolerance {}, [("[*].mass", absolute(1.0))])
+  factors = List.filled_by(64, index => F64(index + 1))
+  tallies = cores.map(
+    factors,
+    factor => tally(grains([0.0; 3], 32.0), grains([0.0; 3], 0.0), plan.scaled(factor)),
+  )
+
+  expect tallies == factors.map(factor => Text(if factor < 32.0 { "3/0 1/1" } else { "3/0 1/0" }))
+}

@@ -41,4 +41,10 @@ fn main() {
 
   many = Plan(exact, List.filled_by(200_000, at => ("[{at}]", loose)))
   confirm("many overrides", approx.is_close_under([0.0, 0.0], [0.5, 0.5], many))
+
+  (_, scaled) = approx.tally_under([0.0, 0.0], [1.0, 1.5], many.scaled(2.0))
+  confirm(
+    "many scaled overrides",
+    scaled.size == 200_001 and scaled.sum(count => count.failed) == 1,
+  )
 }
