@@ -266,6 +266,10 @@ fn plan_of(default: Tolerance, rules: [Rule]) -> Plan {
 }
 
 fn expect_the_models_answers(twins: [Twins], default: Tolerance, rules: [Rule]) {
+  expect_the_models_answers_from(plan_of(default, rules), twins, default, rules)
+}
+
+fn expect_the_models_answers_from(plan: Plan, twins: [Twins], default: Tolerance, rules: [Rule]) {
   var tally: List<Count> = [Count { pattern: none, judged: 0, failed: 0 }]
   for rule in rules {
     tally.push(Count { pattern: printed(rule.steps), judged: 0, failed: 0 })
@@ -288,7 +292,6 @@ fn expect_the_models_answers(twins: [Twins], default: Tolerance, rules: [Rule]) 
   first =
     faults.min_by(((fault, _)) => fault.rank).map(((fault, pattern)) => (fault.location, pattern))
   (left, right) = grow_all(twins)
-  plan = plan_of(default, rules)
   for (worst, counts) in [tally_under(left, right, plan), tally_under(right, left, plan)] {
     expect counts == tally
     expect worst.map(found => (found.location(), found.pattern().map(text => Text(text)))) == first
@@ -394,6 +397,61 @@ test "loosening any of a plan's tolerances never fails another pair" (
       for at, count in tally_under(left, right, plan).1 {
         expect count.judged == before[at].judged and count.failed <= before[at].failed
       }
+    }
+  }
+}
+
+// Factors are counted in quarters, so that last places often land on a half.
+fn times_quarters(tolerance: Tolerance, quarters: Int) -> Tolerance {
+  Tolerance {
+    absolute: tolerance.absolute * F64(quarters) / 4.0,
+    relative: tolerance.relative * F64(quarters) / 4.0,
+    ulps: u64(min((i128(tolerance.ulps) * quarters + 2) / 4, i128(u64.max_value()))),
+    nan_matches_nan: tolerance.nan_matches_nan,
+  }
+}
+
+test "a scaled plan's report and tally are the model's, with each tolerance multiplied" (
+  wild: List<Twins>,
+  limits: Limits,
+  recipes: List<Recipe>,
+  extra_quarters: u8,
+) {
+  quarters = 4 + Int(extra_quarters)
+  for twins in [wild, tamed(wild)] {
+    rules = rules_from(recipes, list_places(twins, []))
+    expect_the_models_answers_from(
+      plan_of(limits.tolerance(), rules).scaled(F64(quarters) / 4.0),
+      twins,
+      times_quarters(limits.tolerance(), quarters),
+      rules.map(rule => Rule { ..rule, tolerance: times_quarters(rule.tolerance, quarters) }),
+    )
+  }
+}
+
+test "a scaled plan agrees with one built from scaled tolerances, and judges the same pairs" (
+  wild: List<Twins>,
+  limits: Limits,
+  recipes: List<Recipe>,
+  extra: F64,
+) {
+  factor = if extra.is_finite() { 1.0 + extra.abs() } else { F64.max_value() }
+  for twins in [wild, tamed(wild)] {
+    (left, right) = grow_all(twins)
+    rules = rules_from(recipes, list_places(twins, []))
+    plan = plan_of(limits.tolerance(), rules)
+    rebuilt = plan_of(
+      limits.tolerance().scaled(factor),
+      rules.map(rule => Rule { ..rule, tolerance: rule.tolerance.scaled(factor) }),
+    )
+
+    (worst, tally) = tally_under(left, right, plan.scaled(factor))
+    (rebuilt_worst, rebuilt_tally) = tally_under(left, right, rebuilt)
+    expect worst.map(found => "{found}") == rebuilt_worst.map(found => "{found}")
+    expect tally == rebuilt_tally
+
+    for at, before in tally_under(left, right, plan).1 {
+      expect tally[at].judged == before.judged and tally[at].failed <= before.failed
     }
   }
 }
