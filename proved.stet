@@ -1,7 +1,7 @@
 // The laws of closeness, stated about the functions that users call. This file and its parts are
 // only here for their proofs, and the package's users can't import them.
 
-part proofs/limits, proofs/ranking, proofs/containers, proofs/one_pass
+part proofs/limits, proofs/ranking, proofs/containers, proofs/one_pass, proofs/scaling
 
 import ./approx {
   Comparable, Difference, Discrepancy, Margin, Pairs, Step, Tolerance, compare, is_close,
