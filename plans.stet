@@ -17,8 +17,14 @@ type Override { pattern: Pattern, tolerance: Tolerance }
 //
 // Fails at the first pattern that's malformed, has no step, or was given before.
 pub fn Plan.new(default: Tolerance, overrides: [(Text, Tolerance)]) -> Plan fails PatternError {
+  claim if succeeds {
+    identical(result.default, default) and are_read_from(result.overrides, overrides)
+  }
+
   var parsed = List<Override>(), seen = Set<Text>()
-  for (text, tolerance) in overrides {
+  for at, (text, tolerance) in overrides {
+    invariant are_read_from(parsed, overrides[..at])
+
     parsed.push(Override { pattern: parse(text), tolerance })
     if not seen.add(text) { fail PatternError { pattern: text, problem: :repeated } }
   }
@@ -31,6 +37,12 @@ pub fn Plan.new(default: Tolerance, overrides: [(Text, Tolerance)]) -> Plan fail
 //
 // Fails unless the factor is finite and at least 1.
 pub fn Plan.scaled(self, factor: F64) -> Plan fails FactorError {
+  claim if @default.scaled(factor) fails refusal {
+    fails same and identical(same, refusal)
+  } else {
+    succeeds and is_scaled(result, self, factor)
+  }
+
   default = @default.scaled(factor)
   overrides = @overrides.map(override => Override {
     ..override,

@@ -84,3 +84,56 @@ pub fn one_tolerance_judges_and_counts_a_pair(
 
   walk.judge(left, right)
 }
+
+// Whether these are the overrides that were given, in their order.
+spec fn are_read_from(overrides: [Override], given: [(Text, Tolerance)]) -> Bool {
+  overrides.size == given.size and every at, (text, tolerance) in given {
+    parse(text) returns pattern and identical(overrides[at], Override { pattern, tolerance })
+  }
+}
+
+// Whether `scaled` has the patterns of `plan` in their order, and each of its tolerances scaled.
+spec fn is_scaled(scaled: Plan, plan: Plan, factor: F64) -> Bool {
+  plan.default.scaled(factor) returns default
+    and identical(scaled.default, default)
+    and scaled.overrides.size == plan.overrides.size
+    and every at, override in plan.overrides {
+      override.tolerance.scaled(factor) returns tolerance
+        and identical(scaled.overrides[at], Override { ..override, tolerance })
+    }
+}
+
+pub proof fn scaling_keeps_the_winner(plan: Plan, scaled: Plan, factor: F64, path: [Step]) {
+  require is_scaled(scaled, plan, factor)
+
+  claim match (winner_at(plan.overrides, path), winner_at(scaled.overrides, path)) {
+    (some(a), some(b)) => plan.overrides[a].pattern.is_same_as(scaled.overrides[b].pattern)
+    (none, none) => true
+    else => false
+  }
+
+  decreases path.size
+
+  if not path.is_empty() {
+    scaling_keeps_the_winner(plan, scaled, factor, path[..path.size - 1])
+  }
+}
+
+// The two plans are the same value, so no comparison can tell them apart.
+pub proof fn scaling_is_building_from_scaled_tolerances(
+  default: Tolerance,
+  given: [(Text, Tolerance)],
+  by_hand: [(Text, Tolerance)],
+  factor: F64,
+) {
+  require by_hand.size == given.size
+  require every at, (text, tolerance) in given {
+    tolerance.scaled(factor) returns scaled and identical(by_hand[at], (text, scaled))
+  }
+
+  claim if Plan(default, given) returns plan
+      and plan.scaled(factor) returns scaled
+      and Plan(default.scaled(factor), by_hand) returns rebuilt {
+    identical(scaled, rebuilt)
+  }
+}
