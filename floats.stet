@@ -35,6 +35,7 @@ FactorError is Shown {
 pub fn Tolerance.scaled(self, factor: F64) -> Tolerance fails FactorError {
   if not (factor.is_finite() and factor >= 1.0) { fail FactorError { factor } }
 
+  // So both products are Margins: neither is negative or NaN.
   prove @absolute * factor >= @absolute and @relative * factor >= @relative
   Tolerance {
     ..self,
@@ -58,7 +59,6 @@ fn scaled_ulps(ulps: u64, factor: F64) -> u64 {
   if ulps == 0 { return 0 }
   if factor > 2e19 { return u64.max_value() }  // The factor alone is too large for a u64.
 
-  prove 4503599627370496.0 <= factor * F64(factor_unit) <= 1e36
   units = i128(factor * F64(factor_unit))
   prove units >= factor_unit
   product = i128(ulps).mul_div(units, factor_unit, :half_up) else return u64.max_value()

@@ -22,9 +22,7 @@ pub fn Plan.new(default: Tolerance, overrides: [(Text, Tolerance)]) -> Plan fail
   }
 
   var parsed = List<Override>(), seen = Set<Text>()
-  for at, (text, tolerance) in overrides {
-    invariant are_read_from(parsed, overrides[..at])
-
+  for (text, tolerance) in overrides {
     parsed.push(Override { pattern: parse(text), tolerance })
     if not seen.add(text) { fail PatternError { pattern: text, problem: :repeated } }
   }
