@@ -1,5 +1,5 @@
 # approx
-Approximate equality for floats, and for structures that contain them, in Stet. Use it to check results against references, or to decide when a solver should stop. A failed comparison reports the worst discrepancy and where it lies. A [plan](#plans) gives each part of a structure its own tolerance.
+Approximate equality for floats, and for structures that contain them, in Stet. Use it to check results against references, or to decide when a solver should stop. A failed comparison reports the worst discrepancy and where it lies. A [plan](#plans) gives each part of a structure its own tolerance, and either can be [scaled](#scaling) by one factor.
 
 Add it to your project with `stet add PATH/TO/THIS/FOLDER local/approx`. Then:
 
@@ -120,6 +120,31 @@ The winner replaces the whole tolerance, including `nan_matches_nan`. No overrid
 
 **The tally** is a list of `Count`s: the default's, and then each override's in the order given. Each has its `pattern` (none for the default), how many pairs of floats it `judged`, and how many of those `failed`. Equal pairs count. Floats in exact parts, or left unpaired by a difference in shape, don't. An override that judges nothing isn't an error, since a list may be empty, so look for a zero to catch a misspelt pattern.
 
+## Scaling
+`scaled(factor)` returns a looser copy of a tolerance or a plan, for a solver's coarse stage or a rougher method. It can be used wherever the original can, and scaled again.
+
+```stet
+test "a coarse stage, and a rougher method" {
+  fine = Tolerance { absolute: 1e-9, ulps: 4 }
+  coarse = fine.scaled(1000.0)
+  expect coarse.ulps == 4000
+  expect approx.is_close(1.0, 1.0000005, coarse) and not approx.is_close(1.0, 1.0000005, fine)
+
+  plan = approx.Plan(Tolerance { absolute: 0.01 }, [("[1]", Tolerance { absolute: 1.0 })])
+  approx.check_under([1.0, 100.0], [1.05, 105.0], plan.scaled(10.0))
+  expect not approx.is_close_under([1.0, 100.0], [1.05, 105.0], plan)
+
+  expect plan.scaled(0.5) fails approx.FactorError { .. }
+}
+```
+
+Each of the three limits is multiplied by the factor, so one that's zero stays zero. The choice about NaN is kept. In a plan, the default and every override are scaled, and the patterns and their order are kept.
+
+- **The factor** has to be finite and at least 1. Any other fails with a `FactorError`, which has the `factor`.
+- **`ulps`** goes to the whole number that's nearest to the exact product, and a half goes up. So 3 scaled by 1.5 is 5. But 5 scaled by 1.7 is 8, since that F64 is a little under 17/10.
+- **Each scaling rounds,** so scaling twice can differ from scaling once by the product. For a series of stages, scale the original each time.
+- **A limit that grows too large** isn't an error. `absolute` or `relative` becomes infinite, and `ulps` stops at the largest u64. Each of those accepts any two finite floats.
+
 ## Limits
 - **Depth.** Comparison recurses, and panics if it runs out of stack. In a built program, which has 64 MiB, a linked list of 300,000 simple nodes works, with or without a plan, and one of 500,000 doesn't. The exact limit depends on your `pair_parts` and on the build. Allow a third as many in a test, and a quarter as many if each node holds the next in a list.
 - **Shared values.** A `Frozen` is compared, and counted in a tally, once for each path that leads to it. So a tree that shares both children at every level takes time that doubles with its depth.
@@ -154,6 +179,12 @@ For lists of F64s, swapping and loosening are also proved to be as safe as for s
 
 That a comparison takes the right steps to each pair, and puts the findings together, is only tested.
 
+**Scaling.** For every tolerance, plan and factor:
+- A factor is refused exactly when it's under 1 or isn't finite, and the error gives it.
+- `absolute` and `relative` are multiplied by it, and the choice about NaN is kept. No limit is lowered, a zero stays zero, and a factor of 1 changes nothing. That `ulps` becomes the nearest whole number is only tested.
+- The largest `ulps` accepts any two finite floats.
+- A scaled plan is the same value as a plan that's built from the same patterns with each tolerance scaled, so no comparison can tell them apart. At every place, it chooses the same pattern as the original.
+
 The claims about arrays are proved at a few sample sizes. An array of any size runs the same code as a slice, whose claims cover every size.
 
 No index, sum or conversion in the package can fail, unless a tally counts past 2^63. A structure that's nested deeply enough can still overflow the stack.
@@ -165,6 +196,7 @@ No index, sum or conversion in the package can fail, unless a tally counts past 
 - Which part of a record or a variant is reported, and under what name. That's checked against a slow model on generated trees, and by examples.
 - One pass through nested containers, by nesting each kind 200 deep.
 - Whole comparisons under a plan: the report, the tally, swapping the sides, loosening a tolerance, and that a plan of equal tolerances agrees with that tolerance alone. They're checked on generated trees and plans, the first three against the slow model.
+- That a scaled `ulps` is the whole number nearest to the product, or else the largest u64. It's checked against exact arithmetic. Whole comparisons under a scaled plan are checked against the slow model.
 - Which texts are patterns, and that no two mean the same. Every text of up to six characters is tried, from one or two of each kind.
 - That a built program handles a linked list of 300,000 nodes, and that a plan stays quick on deep and wide structures (test/large.sh).
 - The text of a report and of a location, what a failed test shows, and comparing an F32 with an F64.

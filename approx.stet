@@ -2,7 +2,8 @@
 //
 // Two finite floats are close if they meet any one of a Tolerance's limits. Structures are close if
 // their shapes match and every pair of floats is close. To cover a type of your own, make it
-// Comparable. To give each part its own tolerance, build a Plan.
+// Comparable. To give each part its own tolerance, build a Plan. To loosen a Tolerance or a Plan by
+// one factor, call its `scaled`.
 //
 // Closeness isn't transitive: a can be close to b, and b to c, while a is far from c. So don't
 // sort, group or deduplicate by it.

@@ -1,4 +1,4 @@
-// Scales tolerances, as a user of the package would.
+// Scales tolerances, as a user of the package would. plans.tests and trees.tests scale plans.
 import approx { FactorError, Tolerance, is_close }
 
 const infinity = F64.infinity()
@@ -72,4 +72,18 @@ test "a factor that's under 1 or isn't finite is refused, and the error gives it
   }
 
   panic("the factor was accepted")
+}
+
+// This is README.md's example.
+test "a coarse stage, and a rougher method" {
+  fine = Tolerance { absolute: 1e-9, ulps: 4 }
+  coarse = fine.scaled(1000.0)
+  expect coarse.ulps == 4000
+  expect approx.is_close(1.0, 1.0000005, coarse) and not approx.is_close(1.0, 1.0000005, fine)
+
+  plan = approx.Plan(Tolerance { absolute: 0.01 }, [("[1]", Tolerance { absolute: 1.0 })])
+  approx.check_under([1.0, 100.0], [1.05, 105.0], plan.scaled(10.0))
+  expect not approx.is_close_under([1.0, 100.0], [1.05, 105.0], plan)
+
+  expect plan.scaled(0.5) fails approx.FactorError { .. }
 }
