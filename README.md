@@ -156,28 +156,29 @@ The laws are in proved.stet and proofs/.
 **Two floats.** For all F64s and all F32s, and every tolerance:
 - Swapping the sides never changes the verdict, and loosening a tolerance never turns a pass into a failure.
 - Equal floats are close, including the two zeros. An infinity matches only itself, and NaN matches only NaN, exactly when that's requested.
-- Unequal finite floats pass exactly when their rounded difference or ratio is within its limit, or `ulps` calls of `nextafter` are enough to get from one to the other.
+- Unequal finite floats pass exactly when their rounded difference or their computed ratio is within its limit, or they're at most `ulps` steps apart, going from each float to the next. The ratio's accuracy is only tested.
 - A report gives the two floats, each on its own side, and those same three distances. For F64s, none of those is within its limit.
 - For F64s, a relative limit under 1 never by itself accepts opposite signs, or zero against another number.
 
-**Containers,** with one tolerance. For items of any type, and so for any nesting, as long as the comparison returns:
-- A list, a slice, an array or a deque passes exactly when the sizes match and every pair passes. Otherwise the report gives the two sizes, or else it's a failing pair's report with that pair's index in front, and no other pair's ranks above it.
+**Containers,** with one tolerance. For items of any type, and so for any nesting, unless the comparison panics or never ends:
+- A list, a slice, an array or a deque passes exactly when the sizes match and every pair passes.
+- If the sizes differ, the report gives both. Otherwise it's about the worst failing pair, and its path begins with that pair's index.
 - An optional, a `Box` or a `Frozen` gets the report of what it holds. None matches only none.
 - `is_close`, `compare` and `check` agree.
 
-For lists of F64s, swapping and loosening are also proved to be as safe as for single floats. One sample variant, which uses `part`, `exact` and `mismatch`, is proved to pass exactly when its cases and parts match. Nothing is proved of your own `pair_parts`.
+For lists of F64s too, swapping the sides never changes the verdict, and loosening never turns a pass into a failure. One sample variant, which uses `part`, `exact` and `mismatch`, is proved to pass exactly when its cases and parts match. Nothing is proved of your own `pair_parts`.
 
 **Ranking,** with one tolerance. Two discrepancies of any kinds rank in the order given above. For lists of F64s, it's also proved that no pair outranks the report in that order, and so:
 - A finite gap is never reported while a finite float is paired with a NaN or an infinity.
 - If `absolute` is the only limit, and the report is of a finite gap, raising the limit to that difference makes every pair pass.
 
-**One pass.** A list, slice, array or deque of F64s has no more pairs judged than it has items. The same goes for a single float, for one inside an optional, a `Box` and a `Frozen`, and for the floats of the sample variant. Under a plan, it's proved for the tally of a list of F64s.
+**One pass.** A comparison judges no more pairs than there are floats on one side. With one tolerance, that's proved for a single float, for a list, slice, array or deque of F64s, for an F64 inside an optional, a `Box` and a `Frozen`, and for the sample variant. Under a plan, it's proved for `tally_under` on a list of F64s.
 
 **Plans.** For any patterns, once they've been read:
 - The override that's chosen at a place is the one that the rules above give. It depends only on the steps that lead there, and the same pattern is chosen in any order of the overrides.
-- A pair of F64s there gets the verdict and the report that the chosen tolerance alone would give it, with the override's pattern added. It's counted once, for that tolerance and no other.
+- A pair of F64s there gets the verdict that the chosen tolerance alone would give it. It's counted once, for that tolerance and no other.
 
-That a comparison takes the right steps to each pair, and puts the findings together, is only tested.
+That covers one pair at one place. What a call under a plan returns is only tested: that it reaches every pair, that its report has the right floats, location and pattern, and that its tally gives those counts.
 
 **Scaling.** For every tolerance, plan and factor:
 - A factor is refused exactly when it's under 1 or isn't finite, and the error gives it.
