@@ -26,10 +26,10 @@ Entry is Comparable {
 
 fn grains(position: [F64; 3], mass: F64) -> List<Grain> { [Grain { position, mass }] }
 
-fn absolute(limit: approx.Margin) -> Tolerance { Tolerance { absolute: limit } }
+pub fn absolute(limit: approx.Margin) -> Tolerance { Tolerance { absolute: limit } }
 
 // Makes each of the calls, which have to agree.
-fn report<T: Comparable>(left: T, right: T, plan: Plan) -> Text {
+pub fn report<T: Comparable>(left: T, right: T, plan: Plan) -> Text {
   text = if compare_under(left, right, plan) is some(worst) { "{worst}" } else { "close" }
   expect is_close_under(left, right, plan) == (text == "close")
   expect text == if tally_under(left, right, plan).0 is some(worst) { "{worst}" } else { "close" }
@@ -43,7 +43,7 @@ fn report<T: Comparable>(left: T, right: T, plan: Plan) -> Text {
 }
 
 // Gives each count as judged/failed, beginning with the default's.
-fn tally<T: Comparable>(left: T, right: T, plan: Plan) -> Text {
+pub fn tally<T: Comparable>(left: T, right: T, plan: Plan) -> Text {
   (_, counts) = tally_under(left, right, plan)
   counts.map(count => "{count.judged}/{count.failed}").join(" ")
 }
@@ -78,7 +78,7 @@ test "each pair is ranked against its own tolerance" {
     == "at [0].mass: 1 vs 1.25 (absolute 0.25, relative 0.2, ulps 1125899906842624) under [*].mass"
 }
 
-fn plan_of(patterns: [Str]) -> Plan {
+pub fn plan_of(patterns: [Str]) -> Plan {
   Plan(Tolerance {}, patterns.map(pattern => (Text(pattern), Tolerance {})))
 }
 
