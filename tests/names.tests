@@ -69,3 +69,113 @@ test "any other name is one step that no pattern names" {
   expect worst?.location() == "[0].{name}" and worst?.pattern() == "[0]"
   expect tally(left, right, plan) == "0/0 0/0 0/0 1/1"
 }
+
+// With few kinds of step, patterns often match.
+table Turn | printed: Str | index: Size? {
+  a        | ".a"         | none
+  b        | ".b"         | none
+  first    | "[0]"        | 0
+  second   | "[1]"        | 1
+}
+
+type Turns = List<Turn> where it.size <= 3
+type Groups = List<Turns> where it.size <= 4
+
+fn spelling(turns: [Turn]) -> Text { turns.map(turn => turn.printed).join("").trim_prefix(".") }
+
+// A way down to one pair of floats. The items beside it have nothing to compare.
+type Trail = end(F64) | part(Text, Trail) | items(List<Trail?>)
+
+Trail is Comparable {
+  fn pair_parts(self, other: Trail, edit pairs: Pairs) {
+    match (self, other) {
+      (:end(left), :end(right)) => left.pair_parts(right, edit pairs)
+      (:part(name, left), :part(_, right)) => pairs.part(name, left, right)
+      (:items(left), :items(right)) => left.pair_parts(right, edit pairs)
+      else => pairs.mismatch("one case", "another")
+    }
+  }
+}
+
+fn by_names(names: [Text], number: F64) -> Trail {
+  var trail = Trail.end(number)
+  for name in reverse names { trail = :part(name, trail) }
+  trail
+}
+
+fn by_nesting(turns: [Turn], number: F64) -> Trail {
+  var trail = Trail.end(number)
+  for turn in reverse turns {
+    trail = match turn.index {
+      some(index) => :items(List<Trail?>.filled(index, none) + [some(trail)])
+      none => :part(spelling([turn]), trail)
+    }
+  }
+
+  trail
+}
+
+data Rule { starts_anywhere: Bool, turns: Turns, has_stars: Bool, is_loose: Bool }
+
+fn Rule.pattern(self) -> Text {
+  steps = @turns.map(turn => if @has_stars and turn is :first { "[*]" } else { turn.printed })
+  if @starts_anywhere { "**" + steps.join("") } else { steps.join("").trim_prefix(".") }
+}
+
+test "names that spell steps get the report and tally of the parts and items that they spell" (
+  groups: Groups,
+  rules: List<Rule>,
+) {
+  overrides = Map.of(
+    rules.filter(rule => not rule.turns.is_empty()),
+    rule => (rule.pattern(), absolute(if rule.is_loose { 1.0 } else { 0.0 })),
+  )
+
+  plan = Plan(Tolerance {}, overrides.into_list())
+  names = groups.map(turns => spelling(turns))
+  turns = groups.flat_map(group => group)
+  (left, right) = (by_names(names, 1.0), by_names(names, 1.5))
+  (nested_left, nested_right) = (by_nesting(turns, 1.0), by_nesting(turns, 1.5))
+
+  expect compare(left, right, Tolerance {})?.location() == spelling(turns)
+  expect report(left, right, plan) == report(nested_left, nested_right, plan)
+  expect tally(left, right, plan) == tally(nested_left, nested_right, plan)
+}
+
+fn can_be_written(name: Str) -> Bool {
+  if name.is_empty() { return true }
+  _ = plan_of([name]) catch _ { return false }
+  not name.has('*')
+}
+
+// Each is up to three pieces, which are of every kind that the grammar tells apart.
+fn short_names() -> List<Text> {
+  pieces = ["", "a", "0", " ", ".", "*", "[", "]", "[0]", "[*]", "[99999999999999999999]"]
+  pairs = pieces.flat_map(first => pieces.map(second => "{first}{second}"))
+  Set.of(pairs.flat_map(pair => pieces.map(third => "{pair}{third}"))).keys()
+}
+
+test "a reported location covers its place, unless a name on the way can't be written" {
+  before = each("", "m", "[1]")
+  after = each("", "x", "[2]")
+  for name in short_names().filter(name => can_be_written(name)) {
+    names = [Text(before), name, Text(after)]
+    (left, right) = (by_names(names, 1.0), by_names(names, 1.5))
+    location = compare(left, right, Tolerance {})?.location() else panic("they were close")
+
+    expect location.is_empty() == names.all(one => one.is_empty())
+    if not location.is_empty() {
+      plan = Plan(absolute(1.0), [(location, Tolerance {})])
+      expect (names, tally(left, right, plan)) == (names, "0/0 1/1")
+    }
+  }
+}
+
+test "an index in a name matches only itself and [*], however many digits it has" {
+  indexes = ["[0]", "[72057594037927937]", "[9223372036854775808]", "[9223372036854775809]"]
+  plan = plan_of(indexes.list() + ["[*]"])
+  for at, name in indexes.list() + ["[9223372036854775810]"] {
+    (_, counts) = approx.tally_under(named(name, 1.0), named(name, 1.0), plan)
+    expect counts.find_where(count => count.judged == 1) == at + 1
+  }
+}

@@ -7,7 +7,22 @@ import approx {
 import random
 import ./counting { floats_between }
 
-type Tree = leaf(F64) | row(List<Tree>) | fork(List<Tree>, F64?)
+type Tree = leaf(F64) | row(List<Tree>) | fork(List<Tree>, F64?) | named(Name, Tree)
+
+// A part's name, and the steps that it counts as, each as it prints. A space stands between two.
+table Name    | given: Str               | steps: Str               | can_be_written: Bool {
+  plain       | "leaf"                   | ".leaf"                  | true
+  empty       | ""                       | ""                       | true
+  dotted      | "row.leaf"               | ".row .leaf"             | true
+  indexed     | "row[0]"                 | ".row [0]"               | true
+  indexes     | "[1][0]"                 | "[1] [0]"                | true
+  index_first | "[0].leaf"               | "[0] .leaf"              | true
+  huge        | "[18446744073709551616]" | "[18446744073709551616]" | true
+  huger       | "[18446744073709551617]" | "[18446744073709551617]" | true
+  starred     | "row[*]"                 | ".row[*]"                | false
+  anywhere    | "**.leaf"                | ".**.leaf"               | false
+  malformed   | "[00].leaf"              | ".[00].leaf"             | false
+}
 
 Tree is Comparable {
   fn pair_parts(self, other: Tree, edit pairs: Pairs) {
@@ -18,6 +33,7 @@ Tree is Comparable {
         pairs.part("branches", left, right)
         pairs.part("weight", left_weight, right_weight)
       }
+      (:named(name, left), :named(_, right)) => pairs.part(name.given, left, right)
       else => pairs.mismatch("one case", "another")
     }
   }
@@ -29,6 +45,7 @@ type Twins =
   | leaves(Sample, Sample)
   | rows(List<Twins>)
   | forks(List<Twins>, Sample?, Sample?)
+  | named(Name, Twins)
   | uneven_rows(List<Twins>)
   | different_cases
 
@@ -84,6 +101,10 @@ fn grow(twins: Twins) -> (Tree, Tree) {
     :forks(inner, left_weight, right_weight) => {
       (left, right) = grow_all(inner)
       (:fork(left, left_weight?.number), :fork(right, right_weight?.number))
+    }
+    :named(name, inner) => {
+      (left, right) = grow(inner)
+      (:named(name, left), :named(name, right))
     }
     :uneven_rows(inner) => {
       (left, right) = grow_all(inner)
@@ -143,6 +164,7 @@ fn places(twins: Twins, at: List<Text>) -> List<Place> {
 
       list_places(inner, at + [".branches"]) + weights
     }
+    :named(name, inner) => places(inner, at + name.steps.words().map(step => Text(step)))
     :uneven_rows(_) => [Place { steps: at + [".row"] }]
     :different_cases => [Place { steps: at }]
   }
@@ -253,6 +275,7 @@ fn rules_from(recipes: [Recipe], all: [Place]) -> List<Rule> {
     }
 
     if recipe.kept is some(kept) { steps = [Text("**")].list() + steps.last_items(1 + kept % 4) }
+    if Name.all.any(name => not name.can_be_written and steps.has(name.steps)) { continue }
     if rules.all(rule => rule.steps != steps) {
       rules.push(Rule { steps, tolerance: recipe.limits.tolerance() })
     }
@@ -305,6 +328,7 @@ fn tamed(twins: [Twins]) -> List<Twins> {
       Twins.leaves(left, right)
     :rows(inner) | :uneven_rows(inner) => :rows(tamed(inner))
     :forks(inner, _, _) => :forks(tamed(inner), :one, :over_one)
+    :named(name, inner) => :named(name, tamed([inner])[0])
     else => :leaves(:hundred, :over_hundred)
   })
 }
