@@ -16,6 +16,8 @@ None.
 10. A scaled plan gives the same verdict, report and tally as a plan that's built from the same patterns, with each of its tolerances scaled by that factor.
 11. Scaling a plan never changes which override judges a pair.
 12. Scaling never lowers a limit, so it never turns a pass into a failure. Scaling by 1 keeps every limit, however large.
+13. Parts whose names spell steps get the same verdict, location, pattern and tally as the nested parts and items that those names spell.
+14. Unless it passes through a name that can't be written, a reported location that isn't empty is accepted as a pattern, and covers the place that was reported.
 
 ## Other rules
 - A limit is met after rounding. A pair that meets it exactly always passes, and one that misses by less than the limit's last place may too. So 7 and 10 meet a relative tolerance of 0.3, and 1 and -1e-20 meet an absolute one of 1.
@@ -27,16 +29,17 @@ None.
 - Comparison recurses, so a structure that's too deep for the stack panics. In a built program, a linked list of 300,000 simple nodes works, with or without a plan, and one of 500,000 overflows.
 - A Frozen is compared, and counted in a tally, once for each path that leads to it.
 - An optional, a Box or a Frozen adds no step to a location. A value against none is a mismatch of shapes.
+- A report whose location is empty prints without `at`, even if its path has parts with empty names.
 - A user's `pair_parts` can't fail or use a port.
 - Only a printed Discrepancy has its control characters escaped. Its location, path, pattern and difference keep the user's text as it was. An exact part's texts aren't quoted.
 
 ### Plans
 - A pattern is written as a location prints. `[*]` is any index, and a leading `**` is any number of steps, even none. It covers each place that it matches, and everything inside it.
-- Names match whole. One that's empty, or has a dot, a square bracket or a star, can't be written.
+- Names match whole. One that's a well-formed pattern with no star counts as the steps that it spells, and an empty one as no step, in matching, in choosing among overrides and in a location. A path keeps each name as it was given. Any other name is one step that can't be written.
 - Of the overrides that cover a pair, the one that matches the deepest place wins. If several match that place, they're read from the last step backward: at the first difference, an index beats `[*]`, and anything beats `**`, even the start of a pattern. Where none covers the pair, the default applies.
 - The winner replaces the whole tolerance, including the choice about NaN.
 - Building a plan fails, quoting the pattern, if one is malformed, has no step or is given twice. An index is written as it prints, so `[01]` is malformed. Of several such patterns, the error is about the first.
-- An index may have any number of digits. One that no sequence reaches matches nothing.
+- An index may have any number of digits. One that no sequence reaches matches only a name that spells it.
 - If an override judged the reported pair, the report has its pattern, and its line ends with ` under ` and that pattern.
 - The tally has the pairs of floats that were judged and that failed, for the default and then each override in the order given. Equal pairs count. Floats in exact parts, or left unpaired by a difference in shape, don't. An override that judges nothing isn't an error.
 

@@ -105,7 +105,11 @@ test "a tolerance for each part" {
 
 `is_close_under`, `compare_under` and `check_under` are the three calls above, with a plan in place of the tolerance. `tally_under` returns the worst `Discrepancy` together with a tally.
 
-**Patterns** are written as a location prints, such as `bodies[2].mass`. `[*]` stands for any index. A leading `**` stands for any number of steps, even none, as in `**.mass` or `**[0]`. Names match whole. **A name that's empty, or has a dot, a square bracket or a star, can't be written.** A pattern covers each place that it matches, and everything inside it.
+**Patterns** are written as a location prints, such as `bodies[2].mass`. `[*]` stands for any index. A leading `**` stands for any number of steps, even none, as in `**.mass` or `**[0]`. Names match whole. A pattern covers each place that it matches, and everything inside it.
+
+**A part's name may spell several steps.** One that's a well-formed pattern with no star counts as the steps that it spells, and an empty name counts as no step. So `position`, `**.x` and `position.x` each cover a part named `position.x`, and a part named `[1][2]` inside `m` is located at `m[1][2]`. A report's `path()` still has each name as it was given.
+
+**Any other name, such as `x[*]`, `x[01]` or `x..b`, is one step that can't be written.** Cover it by a place that encloses it. A location that passes through one is refused as a pattern, or means something else. Any other `location()` that isn't empty is a pattern that covers the place that was reported.
 
 **Which tolerance applies** never depends on the order of the overrides:
 1. Of the overrides that cover a pair of floats, the one that matches the deepest place wins. So `**.mass` beats `[0]` at `[0].mass`.
@@ -174,7 +178,7 @@ For lists of F64s too, swapping the sides never changes the verdict, and looseni
 
 **One pass.** A comparison judges no more pairs than there are floats on one side. With one tolerance, that's proved for a single float, for a list, slice, array or deque of F64s, for an F64 inside an optional, a `Box` and a `Frozen`, and for the sample variant. Under a plan, it's proved for `tally_under` on a list of F64s.
 
-**Plans.** For any patterns, once they've been read:
+**Plans.** For any patterns and names, once they've been read as steps:
 - The override that's chosen at a place is the one that the rules above give. It depends only on the steps that lead there, and the same pattern is chosen in any order of the overrides.
 - A pair of F64s there gets the verdict that the chosen tolerance alone would give it. It's counted once, for that tolerance and no other.
 
@@ -198,6 +202,7 @@ No index, sum or conversion in the package can fail, unless a tally counts past 
 - One pass through nested containers, by nesting each kind 200 deep.
 - Whole comparisons under a plan: the report, the tally, swapping the sides, loosening a tolerance, and that a plan of equal tolerances agrees with that tolerance alone. They're checked on generated trees and plans, the first three against the slow model.
 - That a scaled `ulps` is the whole number nearest to the product, or else the largest u64. It's checked against exact arithmetic. Whole comparisons under a scaled plan are checked against the slow model.
+- Which steps a name spells, and that a reported location covers its place. Names are checked against the slow model, against the nested parts and items that they spell, and by using each short name's location as a pattern.
 - Which texts are patterns, and that no two mean the same. Every text of up to six characters is tried, from one or two of each kind.
 - That a built program handles a linked list of 300,000 nodes, and that a plan stays quick on deep and wide structures (test/large.sh).
 - The text of a report and of a location, what a failed test shows, and comparing an F32 with an F64.

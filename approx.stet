@@ -101,7 +101,7 @@ type Judge = single(Tolerance) | planned(Box<Walk>)
 
 // Compares two corresponding parts, which a location will call `name`.
 pub fn Pairs.part<T: Comparable>(edit self, name: Str, left: T, right: T) {
-  :single(tolerance) = @judge else return @follow(:part(name), left, right)
+  :single(tolerance) = @judge else return @follow_part(name, left, right)
   if worst_between(left, right, tolerance) is some(found) { @note_part(name, found) }
 }
 
@@ -136,22 +136,38 @@ fn Pairs.floats<T: floats.Binary>(edit self, left: T, right: T) {
   if verdict is some(found) { @note(found) }
 }
 
-// Under a plan, compares the two values that `step` leads to. One Pairs serves every level, so the
-// walk holds its earlier finding meanwhile. The three functions stay apart to save stack.
-fn Pairs.follow<T: Comparable>(edit self, take step: Step, left: T, right: T) {
-  @enter(step)
+// Under a plan, one Pairs serves every level, so the walk holds its earlier finding meanwhile.
+// Entering and leaving are functions of their own to save stack.
+fn Pairs.follow_part<T: Comparable>(edit self, name: Str, left: T, right: T) {
+  @enter_part(name)
   left.pair_parts(right, edit self)
-  @leave()
+  @leave_part(name)
 }
 
-fn Pairs.enter(edit self, take step: Step) {
+fn Pairs.enter_part(edit self, name: Str) {
   earlier = @worst.take()
-  @walk().enter(step, earlier)
+  @walk().enter_part(name, earlier)
 }
 
-fn Pairs.leave(edit self) {
-  (step, earlier) = @walk().leave()
-  if replace(edit @worst, earlier) is some(found) { @note(discrepancy.inside(step, found)) }
+fn Pairs.leave_part(edit self, name: Str) {
+  earlier = @walk().leave()
+  if replace(edit @worst, earlier) is some(found) { @note_part(name, found) }
+}
+
+fn Pairs.follow_item<T: Comparable>(edit self, index: Size, left: T, right: T) {
+  @enter_item(index)
+  left.pair_parts(right, edit self)
+  @leave_item(index)
+}
+
+fn Pairs.enter_item(edit self, index: Size) {
+  earlier = @worst.take()
+  @walk().enter_item(index, earlier)
+}
+
+fn Pairs.leave_item(edit self, index: Size) {
+  earlier = @walk().leave()
+  if replace(edit @worst, earlier) is some(found) { @note(discrepancy.inside(:item(index), found)) }
 }
 
 fn Pairs.walk(self) -> edit Walk {
@@ -160,7 +176,7 @@ fn Pairs.walk(self) -> edit Walk {
 }
 
 fn Pairs.item<T: Comparable>(edit self, index: Size, left: T, right: T) {
-  :single(tolerance) = @judge else return @follow(:item(index), left, right)
+  :single(tolerance) = @judge else return @follow_item(index, left, right)
   if worst_between(left, right, tolerance) is some(found) {
     @note(discrepancy.inside(:item(index), found))
   }

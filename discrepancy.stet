@@ -4,6 +4,7 @@ part proofs/order
 
 import error
 import ./floats { Binary, Gap, Tolerance }
+import ./pattern { Label, add_steps }
 
 // The way in which two corresponding parts fail to match. F32s are reported as F64s, which hold
 // them exactly.
@@ -68,7 +69,8 @@ fn Discrepancy.severity(self) -> Severity {
 
 pub Discrepancy is Shown {
   fn text(self) -> Text {
-    var report = if @steps.is_empty() { "{@difference}" } else { "at {@location()}: {@difference}" }
+    location = @location()
+    var report = if location.is_empty() { "{@difference}" } else { "at {location}: {@difference}" }
     if @pattern() is some(pattern) { report.add(" under {pattern}") }
 
     // Names and exact parts are the user's text, which may have line breaks.
@@ -80,17 +82,25 @@ pub Discrepancy is Shown {
 pub fn Discrepancy.path(self) -> List<Step> { @steps.into_list() }
 
 // Returns the path as it would be written in code, such as "bodies[2].mass". It's empty if the
-// discrepancy is between the compared values themselves.
+// discrepancy is between the compared values themselves, or every name on the way is empty.
 pub fn Discrepancy.location(self) -> Text {
   var location = ""
   for step in @steps {
     match step {
-      :part(name) => location.add(if location.is_empty() { name } else { ".{name}" })
+      :part(name) =>
+        location.add(if location.is_empty() or not needs_dot(name) { name } else { ".{name}" })
       :item(index) => location.add("[{index}]")
     }
   }
 
   location
+}
+
+// A name prints as the steps that it spells, and only a part has a dot before it.
+fn needs_dot(name: Str) -> Bool {
+  var labels = List<Label>()
+  add_steps(edit labels, name)
+  labels is [:name(_), ..]
 }
 
 // Returns the pattern of the override that judged the pair. It's none if a plan's default or a

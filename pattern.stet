@@ -3,7 +3,6 @@
 part proofs/precedence
 
 import error
-import ./discrepancy { Step }
 
 // Why a plan couldn't be built, and the pattern that's at fault.
 pub data PatternError { pattern: Text, problem: PatternProblem }
@@ -22,9 +21,12 @@ PatternError is Shown {
   }
 }
 
-// What a pattern asks of one step. An index that's too large for an Int is none, and matches
-// nothing.
-type Selector = name(Text) | index(Int?) | any_index
+// One step as a pattern sees it. A part's name may spell several, or none. No sequence reaches an
+// index that's too large for an Int, but a name can spell one, so its digits are kept.
+pub type Label = name(Text) | index(Int) | long_index(Text)
+
+// What a pattern asks of one step.
+type Selector = only(Label) | any_index
 
 pub type Pattern {
   pub readonly text: Frozen<Text>,
@@ -36,46 +38,72 @@ pub type Pattern {
 // Each pattern has only one spelling, so two are the same exactly when their texts are.
 pub fn parse(text: Str) -> Pattern fails PatternError {
   if text is "" | "**" { fail PatternError { pattern: text, problem: :no_step } }
-  read_pattern(text) else fail PatternError { pattern: text, problem: :malformed }
+
+  var selectors = List<Selector>()
+  if not read_selectors(text, selector => selectors.push(selector)) {
+    fail PatternError { pattern: text, problem: :malformed }
+  }
+
+  Pattern { text: Frozen.of(Text(text)), starts_anywhere: text.starts_with("**"), selectors }
 }
 
-// Between two dots, there's a name and then any number of indexes.
-fn read_pattern(text: Str) -> Pattern? {
-  var pattern = Pattern { text: Frozen.of(Text(text)), starts_anywhere: false, selectors: [] }
+const separators = ascii_set(".[")
+
+// Adds the steps that a part's name counts as. A pattern with no star counts as the steps that it
+// spells, and an empty name as none. Any other name is one step that can't be written.
+pub fn add_steps(edit path: List<Label>, name: Str) {
+  if name.is_empty() { return }
+
+  // Most names have no separator, and are one step whether or not they can be written.
+  if name.bytes.find_in(separators) is not none and not name.has('*') {
+    size = path.size
+    is_pattern = read_selectors(name, selector => {
+      if take selector is :only(label) { path.push(label) }
+    })
+
+    if is_pattern { return }
+    path.truncate(size)
+  }
+
+  path.push(:name(name))
+}
+
+// Gives each selector to `add`, and returns false if it then finds the text malformed. Between two
+// dots, there's a name and then any number of indexes.
+fn read_selectors(text: Str, add: fn(take Selector)) -> Bool {
   for position, section in text.split('.') {
     (name, indexes) = section.cut('[')
 
     // Only the first section can do without a name, as in `**.mass` or `[0].mass`.
-    if position == 0 and name == "**" {
-      pattern.starts_anywhere = true
-    } else if position > 0 or not section.starts_with("[") {
-      pattern.selectors.push(try read_name(name))
+    if position > 0 or not (name == "**" or section.starts_with("[")) {
+      add(read_name(name) else return false)
     }
 
     if indexes is some(all) {
       for index in all.split('[') {
-        pattern.selectors.push(try read_index(try index.strip_suffix("]")))
+        digits = index.strip_suffix("]") else return false
+        add(read_index(digits) else return false)
       }
     }
   }
 
-  pattern
+  true
 }
 
 fn read_name(name: Str) -> Selector? {
-  if name.is_empty() or name.has(']') or name.has('*') { none } else { :name(name) }
+  if name.is_empty() or name.has(']') or name.has('*') { none } else { :only(:name(name)) }
 }
 
 fn read_index(digits: Str) -> Selector? {
   if digits == "*" { return :any_index }
   if digits.is_empty() or not digits.bytes.all(byte => byte.is_digit()) { return none }
   if digits != "0" and digits.starts_with("0") { return none }
-  :index(digits.to_int())
+  :only(if digits.to_int() is some(index) { :index(index) } else { :long_index(digits) })
 }
 
 // Whether the pattern matches the very place that `path` leads to. This looks only at the end of
 // the path, so it takes no longer deep in a structure.
-pub fn Pattern.matches(self, path: [Step]) -> Bool {
+pub fn Pattern.matches(self, path: [Label]) -> Bool {
   skipped = path.size - @selectors.size
   if skipped < 0 or (skipped > 0 and not @starts_anywhere) { return false }
   for at, selector in @selectors {
@@ -85,11 +113,10 @@ pub fn Pattern.matches(self, path: [Step]) -> Bool {
   true
 }
 
-fn Selector.accepts(self, step: Step) -> Bool {
+fn Selector.accepts(self, label: Label) -> Bool {
   match self {
-    :name(wanted) => step is :part(name) and name == wanted
-    :index(wanted) => step is :item(index) and wanted == some(index)
-    :any_index => step is :item(_)
+    :only(wanted) => label == wanted
+    :any_index => label is not :name(_)
   }
 }
 

@@ -1,8 +1,9 @@
 test "a pattern is read as names and indexes" {
-  expect parse("bodies[2].mass").selectors == [:name("bodies"), :index(2), :name("mass")]
-  expect parse("[10][*].x").selectors == [:index(10), :any_index, :name("x")]
-  expect parse("**[0]").selectors == [:index(0)]
-  expect parse("**.total energy").selectors == [:name("total energy")]
+  expect parse("bodies[2].mass").selectors
+    == [:only(:name("bodies")), :only(:index(2)), :only(:name("mass"))]
+  expect parse("[10][*].x").selectors == [:only(:index(10)), :any_index, :only(:name("x"))]
+  expect parse("**[0]").selectors == [:only(:index(0))]
+  expect parse("**.total energy").selectors == [:only(:name("total energy"))]
   expect parse("**[0]").starts_anywhere and not parse("[0]").starts_anywhere
 }
 

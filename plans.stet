@@ -2,9 +2,9 @@
 
 part proofs/choice
 
-import ./discrepancy { Discrepancy, Step }
+import ./discrepancy { Discrepancy }
 import ./floats { Binary, FactorError, Tolerance }
-import ./pattern { Pattern, PatternError, parse }
+import ./pattern { Label, Pattern, PatternError, add_steps, parse }
 
 // A default tolerance, and overrides for the places that their patterns cover.
 pub type Plan { default: Tolerance, overrides: Frozen<List<Override>> }
@@ -13,7 +13,8 @@ type Override { pattern: Pattern, tolerance: Tolerance }
 
 // Each override is a pattern with its tolerance, as in `("bodies[*].mass", tolerance)`. A pattern
 // is written as a location prints. `[*]` stands for any index, and a leading `**` for any number of
-// steps. A name that's empty, or has a dot, a square bracket or a star, can't be written.
+// steps. A part whose name is a pattern with no star, such as `cell[0]`, counts as the steps that
+// it spells, and an empty name as no step. Any other, such as `x[*]` or `x..b`, can't be written.
 //
 // Fails at the first pattern that's malformed, has no step, or was given before.
 pub fn Plan.new(default: Tolerance, overrides: [(Text, Tolerance)]) -> Plan fails PatternError {
@@ -51,7 +52,7 @@ pub fn Plan.scaled(self, factor: F64) -> Plan fails FactorError {
 }
 
 // Of the overrides that match the very place that `path` leads to, returns the winner's position.
-fn best_match(overrides: [Override], path: [Step]) -> Size? {
+fn best_match(overrides: [Override], path: [Label]) -> Size? {
   claim is_best_match(result, overrides, path)
 
   var best: Size? = none
@@ -75,11 +76,12 @@ type Score { judged: Int = 0, failed: Int = 0 }
 // Where a comparison has got to under a plan, and what it has judged.
 pub type Walk {
   plan: Plan,
-  path: List<Step> = [],
+  path: List<Label> = [],
   // For each step of the path, the override that applies there, or none for the default.
   winners: List<Size?> = [],
-  // For each step of the path, the worst that had been found beside it.
-  set_aside: List<Discrepancy?> = [],
+  // For each part or item that it's in, how long the path was before that, and the worst that had
+  // been found beside it.
+  set_aside: List<(Size, Discrepancy?)> = [],
   default_score: Score = Score {},
   override_scores: List<Score>,
 }
@@ -93,22 +95,33 @@ pub fn Walk.new(plan: Plan) -> Walk {
   Walk { plan, override_scores: List.filled(plan.overrides.size, Score {}) }
 }
 
-// A match here is deeper than any before it. Without one, the enclosing place's tolerance goes on.
-pub fn Walk.enter(edit self, take step: Step, take earlier: Discrepancy?) {
-  enclosing = @winner()
-  @set_aside.push(earlier)
-  @path.push(step)
-  @winners.push(best_match(@plan.overrides, @path) else enclosing)
+pub fn Walk.enter_part(edit self, name: Str, take earlier: Discrepancy?) {
+  @set_aside.push((@path.size, earlier))
+  add_steps(edit @path, name)
+  add_winners(edit @winners, @plan, @path)
 }
 
-// Undoes the last `enter`, and returns what it was given.
-pub fn Walk.leave(edit self) -> (Step, Discrepancy?) {
-  _ = @winners.pop()
-  (some(step), some(earlier)) = (@path.pop(), @set_aside.pop()) else {
-    panic("a walk left a place that it hadn't entered")
-  }
+pub fn Walk.enter_item(edit self, index: Size, take earlier: Discrepancy?) {
+  @set_aside.push((@path.size, earlier))
+  @path.push(:index(index))
+  add_winners(edit @winners, @plan, @path)
+}
 
-  (step, earlier)
+// A match at a new step is deeper than any before it. Without one, the enclosing place's tolerance
+// goes on.
+fn add_winners(edit winners: List<Size?>, plan: Plan, path: [Label]) {
+  for at in winners.size..path.size {
+    enclosing = winners.last() else none
+    winners.push(best_match(plan.overrides, path[..at + 1]) else enclosing)
+  }
+}
+
+// Leaves the part or item that was entered last, and returns what was set aside then.
+pub fn Walk.leave(edit self) -> Discrepancy? {
+  (size, earlier) = @set_aside.pop() else panic("a walk left a place that it hadn't entered")
+  @path.truncate(size)
+  @winners.truncate(size)
+  earlier
 }
 
 fn Walk.winner(self) -> Size? { try @winners.last() }

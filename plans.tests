@@ -19,7 +19,7 @@ test "a plan is refused for its first bad pattern" {
 }
 
 // Tries the patterns in both orders.
-fn winner(patterns: [Str], path: [Step]) -> Text {
+fn winner(patterns: [Str], path: [Label]) -> Text {
   winners = [patterns.list(), patterns.reversed()].map(order => {
     if best_match(plan_of(order).overrides, path) is some(at) { Text(order[at]) } else { "none" }
   })
@@ -29,7 +29,7 @@ fn winner(patterns: [Str], path: [Step]) -> Text {
 }
 
 test "a pattern matches whole steps, from the start unless it begins with **" {
-  path: List<Step> = [:part("bodies"), :item(12), :part("mass")]
+  path: List<Label> = [:name("bodies"), :index(12), :name("mass")]
   for text in "bodies[12].mass bodies[*].mass **.mass **[12].mass **.bodies[*].mass".words() {
     expect winner([text], path) == text
   }
@@ -39,14 +39,20 @@ test "a pattern matches whole steps, from the start unless it begins with **" {
   }
 }
 
-test "a name that prints like other steps isn't matched as them" {
-  expect winner(["a.b", "**.b"], [:part("a.b")]) == "none"
-  expect winner(["[0]", "[*]"], [:part("[0]")]) == "none"
-  expect winner(["a", "**.a"], [:part(""), :part("a")]) == "**.a"
+fn steps_of(names: [Str]) -> List<Label> {
+  var path = List<Label>()
+  for name in names { add_steps(edit path, name) }
+  path
 }
 
-test "an index that's too large for an Int matches nothing" {
-  expect winner(["[18446744073709551616]", "[18446744073709551617]"], [:item(0)]) == "none"
+test "a name that prints like other steps is matched as them" {
+  expect winner(["a.b", "**.b"], steps_of(["a.b"])) == "a.b"
+  expect winner(["[0]", "[*]"], steps_of(["[0]"])) == "[0]"
+  expect winner(["a", "**.a"], steps_of(["", "a"])) == "a"
+}
+
+test "an index that's too large for an Int matches no item" {
+  expect winner(["[18446744073709551616]", "[18446744073709551617]"], [:index(0)]) == "none"
 }
 
 test "of the patterns that match a place, the last steps decide first" {
@@ -55,6 +61,6 @@ test "of the patterns that match a place, the last steps decide first" {
     "**[*]",
   ]
   for at, best in best_first {
-    expect winner(best_first[at..], [:item(0), :item(1)]) == best
+    expect winner(best_first[at..], [:index(0), :index(1)]) == best
   }
 }

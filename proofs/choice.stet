@@ -3,7 +3,7 @@
 part of plans
 
 // Whether `best` is the override that matches this very place and wins over the others that do.
-spec fn is_best_match(best: Size?, overrides: [Override], path: [Step]) -> Bool {
+spec fn is_best_match(best: Size?, overrides: [Override], path: [Label]) -> Bool {
   at = best else return every override in overrides { not override.pattern.describes(path) }
 
   at < overrides.size and overrides[at].pattern.describes(path) and every other in overrides {
@@ -15,14 +15,14 @@ spec fn is_best_match(best: Size?, overrides: [Override], path: [Step]) -> Bool 
 }
 
 // The best match at the deepest place on the path that has one.
-spec fn winner_at(overrides: [Override], path: [Step]) -> Size? {
+spec fn winner_at(overrides: [Override], path: [Label]) -> Size? {
   claim if result is some(at) { at < overrides.size }
 
   if path.is_empty() { return none }
   best_match(overrides, path) else winner_at(overrides, path[..path.size - 1])
 }
 
-pub proof fn the_order_of_overrides_is_ignored(one: Plan, other: Plan, path: [Step]) {
+pub proof fn the_order_of_overrides_is_ignored(one: Plan, other: Plan, path: [Label]) {
   require every override in one.overrides {
     any twin in other.overrides { identical(override, twin) }
   }
@@ -103,7 +103,7 @@ spec fn is_scaled(scaled: Plan, plan: Plan, factor: F64) -> Bool {
     }
 }
 
-pub proof fn scaling_keeps_the_winner(plan: Plan, scaled: Plan, factor: F64, path: [Step]) {
+pub proof fn scaling_keeps_the_winner(plan: Plan, scaled: Plan, factor: F64, path: [Label]) {
   require is_scaled(scaled, plan, factor)
 
   claim match (winner_at(plan.overrides, path), winner_at(scaled.overrides, path)) {

@@ -4,13 +4,12 @@ part of pattern
 
 // Whether the path ends with the pattern's steps, and has others before them only if `**` allows
 // it.
-pub spec fn Pattern.describes(self, path: [Step]) -> Bool {
+pub spec fn Pattern.describes(self, path: [Label]) -> Bool {
   (path.size == @selectors.size or (@starts_anywhere and path.size > @selectors.size))
     and every back in 0..@selectors.size {
       match (@mark(back), path[path.size - 1 - back]) {
-        (:step(:name(wanted)), :part(name)) => wanted == name
-        (:step(:index(some(wanted))), :item(index)) => wanted == index
-        (:step(:any_index), :item(_)) => true
+        (:step(:only(wanted)), label) => wanted == label
+        (:step(:any_index), :index(_) | :long_index(_)) => true
         else => false
       }
     }
@@ -30,7 +29,8 @@ pub spec fn Pattern.precedes(self, other: Pattern) -> Bool {
     (every later in 0..back { @mark(later) == other.mark(later) })
       and @mark(back) != other.mark(back)
       and (other.mark(back) is :stars
-        or (@mark(back) is :step(:index(_)) and other.mark(back) is :step(:any_index)))
+        or (@mark(back) is :step(:only(:index(_) | :long_index(_)))
+          and other.mark(back) is :step(:any_index)))
   }
 }
 
@@ -38,18 +38,18 @@ pub spec fn Pattern.is_same_as(self, other: Pattern) -> Bool {
   @starts_anywhere == other.starts_anywhere and @selectors == other.selectors
 }
 
-pub proof fn matches_what_it_describes(pattern: Pattern, path: [Step]) {
+pub proof fn matches_what_it_describes(pattern: Pattern, path: [Label]) {
   claim pattern.matches(path) == pattern.describes(path)
 }
 
-pub proof fn beats_is_that_order(one: Pattern, other: Pattern, path: [Step]) {
+pub proof fn beats_is_that_order(one: Pattern, other: Pattern, path: [Label]) {
   require one.describes(path), other.describes(path)
 
   claim one.beats(other) == one.precedes(other)
 }
 
 // So nothing is left for the order of the overrides to decide.
-pub proof fn one_of_two_matches_wins(one: Pattern, other: Pattern, path: [Step]) {
+pub proof fn one_of_two_matches_wins(one: Pattern, other: Pattern, path: [Label]) {
   require one.describes(path), other.describes(path)
 
   claim one.is_same_as(other) or one.beats(other) != other.beats(one)

@@ -58,6 +58,10 @@ test "an empty name is no step, though the path has it" {
   expect report(left, right, Plan(Tolerance {}, [("m[0]", absolute(1.0))])) == "close"
 }
 
+test "a report has no location if every name on the way is empty" {
+  expect report(named("", F64.nan()), named("", 1.0), plan_of([])) == "NaN vs 1"
+}
+
 test "any other name is one step that no pattern names" {
   name = each("x[*]", "x[01]", "x..b")
   left = [named(name, 1.0)]
