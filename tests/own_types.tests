@@ -138,6 +138,30 @@ test "an exact part goes by ==, and not by the tolerance or by how it prints" {
   expect report(Stamp { weight: F64.nan() }, Stamp { weight: F64.nan() }) == "at weight: NaN vs NaN"
 }
 
+data Solid { mesh: List<Int>, x: F64 = 0.0 }
+
+Solid is Comparable {
+  fn pair_parts(self, other: Solid, edit pairs: Pairs) {
+    pairs.exact("mesh", @mesh, other.mesh)
+    pairs.part("x", @x, other.x)
+  }
+}
+
+test "the first exact part that differs outranks an earlier NaN, and the tally goes on past it" {
+  left = List.filled(3, Solid { mesh: [0, 1, 2] })
+  right: List<Solid> = [
+    Solid { mesh: [0, 1, 2], x: F64.nan() },
+    Solid { mesh: [1, 2, 3] },
+    Solid { mesh: [1, 2, 3] },
+  ]
+  expected = "at [1].mesh: [0, 1, 2] vs [1, 2, 3]"
+  expect report(left, right) == expected
+
+  (worst, tally) = approx.tally_under(left, right, approx.Plan(hundredth, [("[*].x", hundredth)]))
+  expect worst.map(found => "{found}") == expected
+  expect tally.map(count => (count.judged, count.failed)) == [(0, 0), (3, 1)]
+}
+
 // Its part's name comes from data, as it would for the entries of a map.
 data Note { key: Text = "key", body: Text = "", style: Text = "" }
 
