@@ -25,6 +25,7 @@ None.
 - An F32 that's compared with an F64 is widened, and the pair's last places are counted in F64s.
 - A report gives an F32 as the F64 of the same value, so 0.1 prints as 0.10000000149011612.
 - Differences that overflow all rank as infinite. So with only an absolute limit, 1e308 against -1e308 is reported ahead of a later 1.7e308 against -1.7e308.
+- Refusing structures for their exact parts takes no longer than passing them, apart from printing the one that's reported. With one tolerance, nothing after the first difference in shape or in an exact part is compared.
 - An exact part goes by `==` alone, so a NaN in one matches nothing, even with `nan_matches_nan`.
 - Comparison recurses, so a structure that's too deep for the stack panics. In a built program, a linked list of 300,000 simple nodes works, with or without a plan, and one of 500,000 overflows.
 - A Frozen is compared, and counted in a tally, once for each path that leads to it.

@@ -102,19 +102,29 @@ type Judge = single(Tolerance) | planned(Box<Walk>)
 // Compares two corresponding parts, which a location will call `name`.
 pub fn Pairs.part<T: Comparable>(edit self, name: Str, left: T, right: T) {
   :single(tolerance) = @judge else return @follow_part(name, left, right)
+  if @has_report() { return }
   if worst_between(left, right, tolerance) is some(found) { @note_part(name, found) }
 }
 
 // Compares two parts that no tolerance applies to, such as names or counts, with `==`.
 pub fn Pairs.exact<T: Equal + Shown>(edit self, name: Str, left: T, right: T) {
-  if left != right {
+  if not @has_report() and left != right {
     @note(discrepancy.inside(:part(name), discrepancy.mismatch("{left}", "{right}")))
   }
 }
 
 // Says that the two values have different shapes, as two cases of a variant do. The texts describe
 // each side for the report.
-pub fn Pairs.mismatch(edit self, left: Str, right: Str) { @note(discrepancy.mismatch(left, right)) }
+pub fn Pairs.mismatch(edit self, left: Str, right: Str) {
+  if not @has_report() { @note(discrepancy.mismatch(left, right)) }
+}
+
+// Whether nothing that's still to come could be reported. Describing it would then be wasted, and
+// can take far longer than comparing it. With one tolerance, a new level would know nothing of
+// this, so none is entered. Under a plan, the floats still have to be counted.
+fn Pairs.has_report(self) -> Bool {
+  discrepancy.is_final(@worst) or (@judge is :planned(walk) and walk.has_set_aside_report)
+}
 
 // Of equally bad discrepancies, this keeps the first.
 fn Pairs.note(edit self, take found: Discrepancy) {
@@ -177,6 +187,7 @@ fn Pairs.walk(self) -> edit Walk {
 
 fn Pairs.item<T: Comparable>(edit self, index: Size, left: T, right: T) {
   :single(tolerance) = @judge else return @follow_item(index, left, right)
+  if @has_report() { return }
   if worst_between(left, right, tolerance) is some(found) {
     @note(discrepancy.inside(:item(index), found))
   }

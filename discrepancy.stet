@@ -121,6 +121,12 @@ pub fn inside(take step: Step, take found: Discrepancy) -> Discrepancy {
 
 pub fn is_worse(one: Discrepancy, other: Discrepancy) -> Bool { one.severity() > other.severity() }
 
+// Nothing is worse than a difference in shape or in an exact part, and a tie goes to the first. So
+// once a comparison has found one, it has its report.
+pub fn is_final(kept: Discrepancy?) -> Bool {
+  kept is some(found) and found.difference is :sizes(_, _) | :mismatch(_, _)
+}
+
 pub fn between_sizes(left: Size, right: Size) -> Discrepancy {
   Discrepancy { difference: :sizes(left, right) }
 }

@@ -82,6 +82,8 @@ pub type Walk {
   // For each part or item that it's in, how long the path was before that, and the worst that had
   // been found beside it.
   set_aside: List<(Size, Discrepancy?)> = [],
+  // Whether any of those was final. It stays the worst, wherever the walk goes next.
+  pub readonly has_set_aside_report: Bool = false,
   default_score: Score = Score {},
   override_scores: List<Score>,
 }
@@ -96,15 +98,20 @@ pub fn Walk.new(plan: Plan) -> Walk {
 }
 
 pub fn Walk.enter_part(edit self, name: Str, take earlier: Discrepancy?) {
-  @set_aside.push((@path.size, earlier))
+  @put_aside(earlier)
   add_steps(edit @path, name)
   add_winners(edit @winners, @plan, @path)
 }
 
 pub fn Walk.enter_item(edit self, index: Size, take earlier: Discrepancy?) {
-  @set_aside.push((@path.size, earlier))
+  @put_aside(earlier)
   @path.push(:index(index))
   add_winners(edit @winners, @plan, @path)
+}
+
+fn Walk.put_aside(edit self, take earlier: Discrepancy?) {
+  if discrepancy.is_final(earlier) { @has_set_aside_report = true }
+  @set_aside.push((@path.size, earlier))
 }
 
 // A match at a new step is deeper than any before it. Without one, the enclosing place's tolerance
