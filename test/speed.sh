@@ -4,6 +4,8 @@
 set -eu
 mkdir -p tmp
 stet build tests/speed/main.stet -o tmp/speed
-for name in shared_mesh; do
-  timeout 10 tmp/speed $name || { echo "$name failed, or took over 10 seconds"; exit 1; }
+status=0
+for name in shared_mesh each_index each_record; do
+  timeout 10 tmp/speed $name || { echo "$name failed, or took over 10 seconds"; status=1; }
 done
+exit $status

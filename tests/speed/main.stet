@@ -1,5 +1,5 @@
 // The program that test/speed.sh builds and runs, once for each case. It panics at a wrong answer.
-import approx { Comparable, Count, Pairs, Plan, Step, Tolerance }
+import approx { Comparable, Count, Pairs, Plan, Tolerance }
 
 fn confirm(what: Str, holds: Bool) {
   if not holds { panic("wrong: {what}") }
@@ -37,10 +37,50 @@ fn shared_mesh() {
   confirm("the tally", scores(tally) == [(0, 0), (60_000, 0)])
 }
 
+const size = 100_000
+const half = Tolerance { absolute: 0.5 }
+const miss = "0 vs 1 (absolute 1, relative 1, ulps 4607182418800017408)"
+
+fn measurements() -> List<F64> {
+  List.filled_by(size, at => if at == 7777 { 1.0 } else { 0.25 })
+}
+
+// The scores of an override for each of the measurements.
+fn own_scores() -> List<(Int, Int)> { List.filled_by(size, at => (1, Int(at == 7777))) }
+
+fn each_index() {
+  plan = Plan(Tolerance {}, List.filled_by(size, at => ("[{at}]", half)))
+  (worst, tally) = approx.tally_under(List.filled(size, 0.0), measurements(), plan)
+
+  confirm("the report", worst.map(found => "{found}") == "at [7777]: {miss} under [7777]")
+  confirm("the tally", scores(tally) == [(0, 0)].list() + own_scores())
+}
+
+data Grain { mass: F64, position: [F64; 3] = [0.0; 3] }
+
+Grain is Comparable {
+  fn pair_parts(self, other: Grain, edit pairs: Pairs) {
+    pairs.part("mass", @mass, other.mass)
+    pairs.part("position", @position, other.position)
+  }
+}
+
+fn each_record() {
+  general = [(Text("**.mass"), Tolerance {}), (Text("[*].position"), Tolerance {})]
+  plan = Plan(Tolerance {}, List.filled_by(size, at => ("[{at}].mass", half)) + general)
+  grains = measurements().map(mass => Grain { mass })
+  (worst, tally) = approx.tally_under(List.filled(size, Grain { mass: 0.0 }), grains, plan)
+
+  confirm("the report", worst.map(found => "{found}") == "at [7777].mass: {miss} under [7777].mass")
+  confirm("the tally", scores(tally) == [(0, 0)].list() + own_scores() + [(0, 0), (3 * size, 0)])
+}
+
 fn main() {
   [name] = Env.args() else panic("name one case")
   match "{name}" {
     "shared_mesh" => shared_mesh()
+    "each_index" => each_index()
+    "each_record" => each_record()
     else => panic("there's no such case")
   }
 }
