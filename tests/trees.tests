@@ -143,7 +143,7 @@ fn number_faults(left: F64, right: F64, location: Str, tolerance: Tolerance) -> 
 // Where two floats are paired, or else where the shapes differ. Each step is as it prints.
 data Place { steps: List<Text>, floats: (F64, F64)? = none }
 
-fn printed(steps: [Text]) -> Text { steps.join("") }
+fn printed(steps: [Text]) -> Text { steps.join("").trim_prefix(".") }
 
 fn list_places(twins: [Twins], at: [Text]) -> List<Place> {
   var all = List<Place>()
@@ -370,6 +370,41 @@ test "any two patterns that match one place are settled as the model settles the
       }
     }
   }
+}
+
+// Every pattern of up to three of these steps, with and without a leading `**`.
+fn short_patterns() -> List<List<Text>> {
+  var all = List<List<Text>>(), latest: List<List<Text>> = [[], ["**"]]
+  for _ in 0..3 {
+    latest = latest.flat_map(
+      steps => ["[0]", "[1]", "[*]", ".row", ".leaf"].map(step => steps + [Text(step)])
+    )
+    all += latest
+  }
+
+  all
+}
+
+test "in a plan of any size, the model's override judges each pair, in any order" (
+  seed: u64,
+  size: u8,
+) {
+  leaf = Twins.leaves(:one, :over_one)
+  row = Twins.rows([leaf, :named(:indexes, leaf), :named(:starred, leaf)])
+  twins: List<Twins> = [
+    row,
+    :named(:indexes, row),
+    :named(:huge, leaf),
+    :named(:indexed, leaf),
+    leaf,
+  ]
+
+  var patterns = short_patterns(), rng = random.new(seed)
+  rng.shuffle(edit patterns)
+  var rules = patterns[..size].map(steps => Rule { steps, tolerance: Tolerance {} })
+  expect_the_models_answers(twins, Tolerance {}, rules)
+  rng.shuffle(edit rules)
+  expect_the_models_answers(twins, Tolerance {}, rules)
 }
 
 test "a plan whose tolerances are all the same reports what that tolerance does" (

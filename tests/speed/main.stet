@@ -75,12 +75,58 @@ fn each_record() {
   confirm("the tally", scores(tally) == [(0, 0)].list() + own_scores() + [(0, 0), (3 * size, 0)])
 }
 
+type Table = cell | rows(List<Table>) | fields(List<Table>)
+
+Table is Comparable {
+  fn pair_parts(self, _other: Table, edit pairs: Pairs) {
+    match self {
+      :cell => 0.0.pair_parts(0.25, edit pairs)
+      :rows(rows) => rows.pair_parts(rows, edit pairs)
+      :fields(fields) => for at, field in fields { pairs.part("f{at}", field, field) }
+    }
+  }
+}
+
+// Returns a table with that many entries at each level, and the steps to each of its cells.
+fn table_of(widths: [Int], has_names: Bool) -> (Table, List<Text>) {
+  decreases widths.size
+
+  width = widths.first() else return (:cell, [""])
+  (inner, tails) = table_of(widths[1..], has_names)
+  entries = List.filled(width, inner)
+  heads = List.filled_by(width, at => if has_names { ".f{at}" } else { "[{at}]" })
+  table = if has_names { Table.fields(entries) } else { Table.rows(entries) }
+  (table, heads.flat_map(head => tails.map(tail => head + tail)))
+}
+
+// Wherever the patterns differ, and however they begin and end, each cell has to find its own.
+fn every_layout(start: Str) {
+  layouts: List<List<Int>> = [
+    [65_536],
+    [65_536, 1, 1],
+    [1, 1, 65_536],
+    [256, 256],
+    List.filled(8, 4),
+  ]
+  for widths in layouts {
+    for has_names in [false, true] {
+      (table, cells) = table_of(widths, has_names)
+      plan = Plan(Tolerance {}, cells.map(cell => ("{start}{cell}", half)))
+      (worst, tally) = approx.tally_under([table], [table], plan)
+      confirm("{widths}", worst is none and tally[1..].all(count => count.judged == 1))
+    }
+  }
+}
+
 fn main() {
   [name] = Env.args() else panic("name one case")
   match "{name}" {
     "shared_mesh" => shared_mesh()
     "each_index" => each_index()
     "each_record" => each_record()
+    "by_index" => every_layout("[0]")
+    "by_any_index" => every_layout("[*]")
+    "from_anywhere" => every_layout("**")
     else => panic("there's no such case")
   }
 }
