@@ -10,8 +10,8 @@ None.
 4. The two zeros are equal, an infinity matches only itself, and NaN matches only another NaN, and only on request.
 5. Structures pass exactly when their shapes match and every pair passes. No override excuses a difference in shape or in an exact part.
 6. A failed comparison reports its worst discrepancy, and says where that really lies. Each pair is measured against its own tolerance.
-7. A comparison takes one pass: no pair is visited twice. Under a plan, the tally comes from that same pass, and time still grows in proportion to the structure's size.
-8. Under a plan, each pair of floats is judged once, by exactly one tolerance. Which one depends only on the pair's location and the patterns, and never on the order of the overrides.
+7. A comparison takes one pass: no pair is visited twice. Under a plan, the tally comes from that same pass, and time still grows in proportion to the structure's size, even with an override for each float.
+8. Under a plan, each pair of floats is judged once, by exactly one tolerance. Which one depends only on the pair's location and the patterns, and never on the order of the overrides or on how many there are.
 9. A plan whose tolerances are all the same gives the same verdict, location and difference as that tolerance alone.
 10. A scaled plan gives the same verdict, report and tally as a plan that's built from the same patterns, with each of its tolerances scaled by that factor.
 11. Scaling a plan never changes which override judges a pair.

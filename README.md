@@ -153,7 +153,7 @@ Each of the three limits is multiplied by the factor, so one that's zero stays z
 - **Depth.** Comparison recurses, and panics if it runs out of stack. In a built program, which has 64 MiB, a linked list of 300,000 simple nodes works, with or without a plan, and one of 500,000 doesn't. The exact limit depends on your `pair_parts` and on the build. Allow a third as many in a test, and a quarter as many if each node holds the next in a list.
 - **Shared values.** A `Frozen` is compared, and counted in a tally, once for each path that leads to it. So a tree that shares both children at every level takes time that doubles with its depth.
 - **Exact parts** are only printed if they're reported, so refusing many large ones takes no longer than passing them. But under a plan, your `pair_parts` goes on being called after a wrong shape is found, so keep the texts that it builds for `mismatch` short.
-- **Time** is otherwise in proportion to the structure's size. Under a plan, each part and item is tried against every pattern, so it's also in proportion to the plan's size.
+- **Time** is otherwise in proportion to the structure's size. A large plan looks its patterns up, so you can give each of 100,000 measurements its own override. Each place then costs more only for long patterns, or for many that nearly match it with `[*]` in different steps.
 
 ## What's proved
 The laws are in proved.stet and proofs/.
@@ -207,6 +207,7 @@ No index, sum or conversion in the package can fail, unless a tally counts past 
 - Which texts are patterns, and that no two mean the same. Every text of up to six characters is tried, from one or two of each kind.
 - That a built program handles a linked list of 300,000 nodes, and that a plan stays quick on deep and wide structures (test/large.sh).
 - That only the reported exact part is printed, on generated nestings, and that a large shared one is refused quickly (test/speed.sh).
+- That a plan with an override for each float stays quick, in tables of several layouts (test/speed.sh).
 - The text of a report and of a location, what a failed test shows, and comparing an F32 with an F64.
 
 ## What's checked at run time

@@ -19,7 +19,7 @@ import type_parts { Array, Optional, Slice }
 import ./discrepancy
 import ./floats
 import ./pattern
-import ./plans { Walk }
+import ./plans { StepView, Walk }
 
 pub type Tolerance = floats.Tolerance
 pub type Margin = floats.Margin
@@ -101,7 +101,7 @@ type Judge = single(Tolerance) | planned(Box<Walk>)
 
 // Compares two corresponding parts, which a location will call `name`.
 pub fn Pairs.part<T: Comparable>(edit self, name: Str, left: T, right: T) {
-  :single(tolerance) = @judge else return @follow_part(name, left, right)
+  :single(tolerance) = @judge else return @follow(:part(name), left, right)
   if @has_report() { return }
   if worst_between(left, right, tolerance) is some(found) { @note_part(name, found) }
 }
@@ -146,38 +146,27 @@ fn Pairs.floats<T: floats.Binary>(edit self, left: T, right: T) {
   if verdict is some(found) { @note(found) }
 }
 
-// Under a plan, one Pairs serves every level, so the walk holds its earlier finding meanwhile.
-// Entering and leaving are functions of their own to save stack.
-fn Pairs.follow_part<T: Comparable>(edit self, name: Str, left: T, right: T) {
-  @enter_part(name)
+// Under a plan, compares the two values that `step` leads to. One Pairs serves every level, so the
+// walk holds its earlier finding meanwhile. The three functions stay apart to save stack.
+fn Pairs.follow<T: Comparable>(edit self, step: StepView, left: T, right: T) {
+  @enter(step)
   left.pair_parts(right, edit self)
-  @leave_part(name)
+  @leave(step)
 }
 
-fn Pairs.enter_part(edit self, name: Str) {
+fn Pairs.enter(edit self, step: StepView) {
   earlier = @worst.take()
-  @walk().enter_part(name, earlier)
+  @walk().enter(step, earlier)
 }
 
-fn Pairs.leave_part(edit self, name: Str) {
+fn Pairs.leave(edit self, step: StepView) {
   earlier = @walk().leave()
-  if replace(edit @worst, earlier) is some(found) { @note_part(name, found) }
-}
-
-fn Pairs.follow_item<T: Comparable>(edit self, index: Size, left: T, right: T) {
-  @enter_item(index)
-  left.pair_parts(right, edit self)
-  @leave_item(index)
-}
-
-fn Pairs.enter_item(edit self, index: Size) {
-  earlier = @worst.take()
-  @walk().enter_item(index, earlier)
-}
-
-fn Pairs.leave_item(edit self, index: Size) {
-  earlier = @walk().leave()
-  if replace(edit @worst, earlier) is some(found) { @note(discrepancy.inside(:item(index), found)) }
+  if earlier is none and @worst is none { return }  // This is usual, and saves moving both.
+  found = replace(edit @worst, earlier) else return
+  match step {
+    :part(name) => @note(discrepancy.inside(:part(name), found))
+    :item(index) => @note(discrepancy.inside(:item(index), found))
+  }
 }
 
 fn Pairs.walk(self) -> edit Walk {
@@ -186,7 +175,7 @@ fn Pairs.walk(self) -> edit Walk {
 }
 
 fn Pairs.item<T: Comparable>(edit self, index: Size, left: T, right: T) {
-  :single(tolerance) = @judge else return @follow_item(index, left, right)
+  :single(tolerance) = @judge else return @follow(:item(index), left, right)
   if @has_report() { return }
   if worst_between(left, right, tolerance) is some(found) {
     @note(discrepancy.inside(:item(index), found))

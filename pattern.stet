@@ -26,7 +26,7 @@ PatternError is Shown {
 pub type Label = name(Text) | index(Int) | long_index(Text)
 
 // What a pattern asks of one step.
-type Selector = only(Label) | any_index
+pub type Selector = only(Label) | any_index
 
 pub type Pattern {
   pub readonly text: Frozen<Text>,
@@ -118,6 +118,11 @@ fn Selector.accepts(self, label: Label) -> Bool {
     :only(wanted) => label == wanted
     :any_index => label is not :name(_)
   }
+}
+
+// Returns what the pattern asks of the step that many before its last, or none if it's too short.
+pub fn Pattern.selector(self, back: Size) -> Selector? {
+  if back < @selectors.size { @selectors[@selectors.size - 1 - back] } else { none }
 }
 
 // Of two patterns that match the same place, whether this one wins.

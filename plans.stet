@@ -5,11 +5,16 @@ part proofs/choice
 import ./discrepancy { Discrepancy }
 import ./floats { Binary, FactorError, Tolerance }
 import ./pattern { Label, Pattern, PatternError, add_steps, parse }
+import ./pattern_set { PatternSet }
 
 // A default tolerance, and overrides for the places that their patterns cover.
-pub type Plan { default: Tolerance, overrides: Frozen<List<Override>> }
-
-type Override { pattern: Pattern, tolerance: Tolerance }
+// Each override has the same position in the patterns and in the tolerances.
+pub type Plan {
+  default: Tolerance,
+  patterns: Frozen<PatternSet>,
+  tolerances: Frozen<List<Tolerance>>,
+}
+  claim @tolerances.size == @patterns.all.size
 
 // Each override is a pattern with its tolerance, as in `("bodies[*].mass", tolerance)`. A pattern
 // is written as a location prints. `[*]` stands for any index, and a leading `**` for any number of
@@ -19,16 +24,17 @@ type Override { pattern: Pattern, tolerance: Tolerance }
 // Fails at the first pattern that's malformed, has no step, or was given before.
 pub fn Plan.new(default: Tolerance, overrides: [(Text, Tolerance)]) -> Plan fails PatternError {
   claim if succeeds {
-    identical(result.default, default) and are_read_from(result.overrides, overrides)
+    identical(result.default, default) and is_read_from(result, overrides)
   }
 
-  var parsed = List<Override>(), seen = Set<Text>()
+  var patterns = List<Pattern>(), tolerances = List<Tolerance>(), seen = Set<Text>()
   for (text, tolerance) in overrides {
-    parsed.push(Override { pattern: parse(text), tolerance })
+    patterns.push(parse(text))
+    tolerances.push(tolerance)
     if not seen.add(text) { fail PatternError { pattern: text, problem: :repeated } }
   }
 
-  Plan { default, overrides: Frozen.of(parsed) }
+  Plan { default, patterns: Frozen.of(PatternSet(patterns)), tolerances: Frozen.of(tolerances) }
 }
 
 // Returns a plan with the same patterns in the same order, whose default and overrides are each
@@ -43,28 +49,8 @@ pub fn Plan.scaled(self, factor: F64) -> Plan fails FactorError {
   }
 
   default = @default.scaled(factor)
-  overrides = @overrides.map(override => Override {
-    ..override,
-    tolerance: override.tolerance.scaled(factor),
-  })
-
-  Plan { default, overrides: Frozen.of(overrides) }
-}
-
-// Of the overrides that match the very place that `path` leads to, returns the winner's position.
-fn best_match(overrides: [Override], path: [Label]) -> Size? {
-  claim is_best_match(result, overrides, path)
-
-  var best: Size? = none
-  for at, override in overrides {
-    invariant is_best_match(best, overrides[..at], path)
-
-    if not override.pattern.matches(path) { continue }
-    if best is some(rival) and not override.pattern.beats(overrides[rival].pattern) { continue }
-    best = at
-  }
-
-  best
+  tolerances = @tolerances.map(tolerance => tolerance.scaled(factor))
+  Plan { default, patterns: @patterns, tolerances: Frozen.of(tolerances) }
 }
 
 // How many pairs of floats one of a plan's tolerances judged, and how many of those failed. The
@@ -87,39 +73,33 @@ pub type Walk {
   default_score: Score = Score {},
   override_scores: List<Score>,
 }
-  claim @override_scores.size == @plan.overrides.size
+  claim @override_scores.size == @plan.tolerances.size
   claim @winners.size == @path.size
 
   // Which one applies depends only on the place, and not on where the walk has been before.
-  claim every at, winner in @winners { winner == winner_at(@plan.overrides, @path[..at + 1]) }
+  claim every at, winner in @winners { winner == winner_at(@plan.patterns, @path[..at + 1]) }
 
 pub fn Walk.new(plan: Plan) -> Walk {
-  Walk { plan, override_scores: List.filled(plan.overrides.size, Score {}) }
+  Walk { plan, override_scores: List.filled(plan.tolerances.size, Score {}) }
 }
 
-pub fn Walk.enter_part(edit self, name: Str, take earlier: Discrepancy?) {
-  @put_aside(earlier)
-  add_steps(edit @path, name)
-  add_winners(edit @winners, @plan, @path)
-}
+// A Step that borrows its name, so that a part that passes costs no copy of it.
+pub type StepView = part(Str) | item(Size)
 
-pub fn Walk.enter_item(edit self, index: Size, take earlier: Discrepancy?) {
-  @put_aside(earlier)
-  @path.push(:index(index))
-  add_winners(edit @winners, @plan, @path)
-}
-
-fn Walk.put_aside(edit self, take earlier: Discrepancy?) {
+pub fn Walk.enter(edit self, step: StepView, take earlier: Discrepancy?) {
+  size = @path.size
   if discrepancy.is_final(earlier) { @has_set_aside_report = true }
-  @set_aside.push((@path.size, earlier))
-}
+  @set_aside.push((size, earlier))
+  match step {
+    :part(name) => add_steps(edit @path, name)
+    :item(index) => @path.push(:index(index))
+  }
 
-// A match at a new step is deeper than any before it. Without one, the enclosing place's tolerance
-// goes on.
-fn add_winners(edit winners: List<Size?>, plan: Plan, path: [Label]) {
-  for at in winners.size..path.size {
-    enclosing = winners.last() else none
-    winners.push(best_match(plan.overrides, path[..at + 1]) else enclosing)
+  // A match here is deeper than any before it. Without one, the enclosing place's tolerance goes
+  // on.
+  for at in size..@path.size {
+    enclosing = @winners.last() else none
+    @winners.push(@plan.patterns.best_match(@path[..at + 1]) else enclosing)
   }
 }
 
@@ -136,8 +116,8 @@ fn Walk.winner(self) -> Size? { try @winners.last() }
 // Compares two floats at the current place, and counts them. Returns none if they're close.
 pub fn Walk.judge<T: Binary>(edit self, left: T, right: T) -> Discrepancy? {
   at = @winner() else return @default_score.judge(left, right, @plan.default)
-  Override { pattern, tolerance } = @plan.overrides[at]
-  discrepancy.under(pattern.text, try @override_scores[at].judge(left, right, tolerance))
+  found = try @override_scores[at].judge(left, right, @plan.tolerances[at])
+  discrepancy.under(@plan.patterns.all[at].text, found)
 }
 
 fn Score.judge<T: Binary>(edit self, left: T, right: T, tolerance: Tolerance) -> Discrepancy? {
@@ -150,8 +130,8 @@ fn Score.judge<T: Binary>(edit self, left: T, right: T, tolerance: Tolerance) ->
 // Returns the default's count, and then each override's in the order given.
 pub fn Walk.tally(self) -> List<Count> {
   var tally: List<Count> = [@default_score.count(none)]
-  for at, override in @plan.overrides {
-    tally.push(@override_scores[at].count(override.pattern.text.value))
+  for at, pattern in @plan.patterns.all {
+    tally.push(@override_scores[at].count(pattern.text.value))
   }
 
   tally

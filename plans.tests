@@ -21,7 +21,7 @@ test "a plan is refused for its first bad pattern" {
 // Tries the patterns in both orders.
 fn winner(patterns: [Str], path: [Label]) -> Text {
   winners = [patterns.list(), patterns.reversed()].map(order => {
-    if best_match(plan_of(order).overrides, path) is some(at) { Text(order[at]) } else { "none" }
+    if plan_of(order).patterns.best_match(path) is some(at) { Text(order[at]) } else { "none" }
   })
 
   expect winners[0] == winners[1]

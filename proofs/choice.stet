@@ -2,37 +2,25 @@
 
 part of plans
 
-// Whether `best` is the override that matches this very place and wins over the others that do.
-spec fn is_best_match(best: Size?, overrides: [Override], path: [Label]) -> Bool {
-  at = best else return every override in overrides { not override.pattern.describes(path) }
-
-  at < overrides.size and overrides[at].pattern.describes(path) and every other in overrides {
-    if other.pattern.describes(path) {
-      overrides[at].pattern.is_same_as(other.pattern)
-        or overrides[at].pattern.precedes(other.pattern)
-    }
-  }
-}
-
 // The best match at the deepest place on the path that has one.
-spec fn winner_at(overrides: [Override], path: [Label]) -> Size? {
-  claim if result is some(at) { at < overrides.size }
+spec fn winner_at(patterns: PatternSet, path: [Label]) -> Size? {
+  claim if result is some(at) { at < patterns.all.size }
 
   if path.is_empty() { return none }
-  best_match(overrides, path) else winner_at(overrides, path[..path.size - 1])
+  patterns.best_match(path) else winner_at(patterns, path[..path.size - 1])
 }
 
 pub proof fn the_order_of_overrides_is_ignored(one: Plan, other: Plan, path: [Label]) {
-  require every override in one.overrides {
-    any twin in other.overrides { identical(override, twin) }
+  require every pattern in one.patterns.all {
+    any twin in other.patterns.all { identical(pattern, twin) }
   }
 
-  require every override in other.overrides {
-    any twin in one.overrides { identical(override, twin) }
+  require every pattern in other.patterns.all {
+    any twin in one.patterns.all { identical(pattern, twin) }
   }
 
-  claim match (winner_at(one.overrides, path), winner_at(other.overrides, path)) {
-    (some(a), some(b)) => one.overrides[a].pattern.is_same_as(other.overrides[b].pattern)
+  claim match (winner_at(one.patterns, path), winner_at(other.patterns, path)) {
+    (some(a), some(b)) => one.patterns.all[a].is_same_as(other.patterns.all[b])
     (none, none) => true
     else => false
   }
@@ -55,13 +43,13 @@ pub fn one_tolerance_judges_and_counts_a_pair(
   right: F64,
 ) -> Discrepancy? {
   spec before = old walk
-  spec winner = winner_at(before.plan.overrides, before.path)
+  spec winner = winner_at(before.plan.patterns, before.path)
 
   claim identical(
     result,
     if winner is some(at) {
-      Override { pattern, tolerance } = before.plan.overrides[at]
-      alone = discrepancy.between_floats(left, right, tolerance)
+      pattern = before.plan.patterns.all[at]
+      alone = discrepancy.between_floats(left, right, before.plan.tolerances[at])
       if alone is some(found) { some(discrepancy.under(pattern.text, found)) } else { none }
     } else {
       discrepancy.between_floats(left, right, before.plan.default)
@@ -85,10 +73,12 @@ pub fn one_tolerance_judges_and_counts_a_pair(
   walk.judge(left, right)
 }
 
-// Whether these are the overrides that were given, in their order.
-spec fn are_read_from(overrides: [Override], given: [(Text, Tolerance)]) -> Bool {
-  overrides.size == given.size and every at, (text, tolerance) in given {
-    parse(text) returns pattern and identical(overrides[at], Override { pattern, tolerance })
+// Whether the plan has the overrides that were given, in their order.
+spec fn is_read_from(plan: Plan, given: [(Text, Tolerance)]) -> Bool {
+  plan.tolerances.size == given.size and every at, (text, tolerance) in given {
+    parse(text) returns pattern
+      and identical(plan.patterns.all[at], pattern)
+      and identical(plan.tolerances[at], tolerance)
   }
 }
 
@@ -96,26 +86,19 @@ spec fn are_read_from(overrides: [Override], given: [(Text, Tolerance)]) -> Bool
 spec fn is_scaled(scaled: Plan, plan: Plan, factor: F64) -> Bool {
   plan.default.scaled(factor) returns default
     and identical(scaled.default, default)
-    and scaled.overrides.size == plan.overrides.size
-    and every at, override in plan.overrides {
-      override.tolerance.scaled(factor) returns tolerance
-        and identical(scaled.overrides[at], Override { ..override, tolerance })
+    and identical(scaled.patterns, plan.patterns)
+    and every at, original in plan.tolerances {
+      original.scaled(factor) returns tolerance and identical(scaled.tolerances[at], tolerance)
     }
 }
 
 pub proof fn scaling_keeps_the_winner(plan: Plan, scaled: Plan, factor: F64, path: [Label]) {
   require is_scaled(scaled, plan, factor)
 
-  claim match (winner_at(plan.overrides, path), winner_at(scaled.overrides, path)) {
-    (some(a), some(b)) => plan.overrides[a].pattern.is_same_as(scaled.overrides[b].pattern)
+  claim match (winner_at(plan.patterns, path), winner_at(scaled.patterns, path)) {
+    (some(a), some(b)) => plan.patterns.all[a].is_same_as(scaled.patterns.all[b])
     (none, none) => true
     else => false
-  }
-
-  decreases path.size
-
-  if not path.is_empty() {
-    scaling_keeps_the_winner(plan, scaled, factor, path[..path.size - 1])
   }
 }
 

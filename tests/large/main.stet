@@ -34,6 +34,12 @@ fn main() {
   confirm("a deep report", worst?.path().size == depth and worst?.pattern() == "**.next.mass")
   confirm("a deep tally", tally.map(count => count.failed) == [0, 1, depth - 1])
 
+  // Enough overrides to be sorted into branches, and all but their first steps are the same.
+  deepest = worst?.location() else panic("the lists were close")
+  long = Plan(exact, List.filled_by(20, at => ("[{at}].{deepest}", loose)))
+  found = approx.compare_under([chain(depth, 1.0)], [chain(depth, 0.0)], long)
+  confirm("a long pattern", found?.location() == "[0].{deepest.trim_prefix("next.")}")
+
   rising = List.filled_by(5_000_000, at => F64(at))
   zeros = List.filled(rising.size, 0.0)
   (_, wide) = approx.tally_under(rising, zeros, Plan(exact, [("[*]", loose), ("[0]", exact)]))

@@ -1,0 +1,80 @@
+// Finds the pattern that wins at a place, without trying those that can't match it.
+
+part proofs/sifting
+
+import ./pattern { Label, Pattern }
+
+// A plan's patterns, in the order given.
+pub type PatternSet { pub readonly all: List<Pattern>, sieve: Sieve }
+
+// Holds positions in the list of patterns. If there are many, they're split by what each pattern
+// has `back` steps before its last: nothing, a name or an index, or `[*]`.
+type Sieve =
+  | few(List<Size>)
+  | split(back: Size, shorter: List<Size>, by_label: Map<Label, Sieve>, any_index: Sieve)
+
+// Trying this many patterns is about as quick as looking up their branches.
+const most_to_try = 16
+
+pub fn PatternSet.new(take all: List<Pattern>) -> PatternSet {
+  sieve = sieve_of(all, List.filled_by(all.size, at => at), 0)
+  PatternSet { all, sieve }
+}
+
+// The members' last `alike` steps are the same.
+fn sieve_of(all: [Pattern], members: [Size], alike: Size) -> Sieve {
+  if members.size <= most_to_try { return :few(members) }
+
+  // Passing over the steps that they share keeps the sieve shallow, however long the patterns are.
+  var back = alike
+  while all[members[0]].selector(back) is some(shared)
+      and members.all(at => all[at].selector(back) == shared) {
+    back += 1
+  }
+
+  var shorter = List<Size>(), by_label = Map<Label, Sieve>(), any_index = Sieve.few([])
+  for selector, group in members.group_by(at => all[at].selector(back)) {
+    match selector {
+      none => shorter = group
+      some(:only(label)) => by_label[label] = sieve_of(all, group, back + 1)
+      some(:any_index) => any_index = sieve_of(all, group, back + 1)
+    }
+  }
+
+  :split(back, shorter, by_label, any_index)
+}
+
+// Of the patterns that match the very place that `path` leads to, returns the winner's position.
+pub fn PatternSet.best_match(self, path: [Label]) -> Size? {
+  claim is_best_match(result, @all, path)
+
+  // A small plan saves a call at every step.
+  if @sieve is :few(members) { return best_of(members, @all, path, none) }
+  @sieve.best_match(@all, path, none)
+}
+
+// Returns the winner among `rival` and the patterns here that match.
+fn Sieve.best_match(self, all: [Pattern], path: [Label], rival: Size?) -> Size? {
+  match self {
+    :few(members) => best_of(members, all, path, rival)
+    :split(back, shorter, by_label, any_index) => {
+      var best = best_of(shorter, all, path, rival)
+      if back >= path.size { return best }
+
+      label = path[path.size - 1 - back]
+      if by_label.get(label) is some(branch) { best = branch.best_match(all, path, best) }
+      if label is :name(_) { best } else { any_index.best_match(all, path, best) }
+    }
+  }
+}
+
+inline fn best_of(members: [Size], all: [Pattern], path: [Label], rival: Size?) -> Size? {
+  var best = rival
+  for at in members {
+    if not all[at].matches(path) { continue }
+    if best is some(other) and not all[at].beats(all[other]) { continue }
+    best = at
+  }
+
+  best
+}
