@@ -180,7 +180,7 @@ For lists of F64s too, swapping the sides never changes the verdict, and looseni
 **One pass.** A comparison judges no more pairs than there are floats on one side. With one tolerance, that's proved for a single float, for a list, slice, array or deque of F64s, for an F64 inside an optional, a `Box` and a `Frozen`, and for the sample variant. Under a plan, it's proved for `tally_under` on a list of F64s.
 
 **Plans.** For any patterns and names, once they've been read as steps:
-- The override that's chosen at a place is the one that the rules above give. It depends only on the steps that lead there, and the same pattern is chosen in any order of the overrides.
+- However large the plan, the override that's chosen at a place is the one that the rules above give. It depends only on the steps that lead there, and the same pattern is chosen in any order of the overrides.
 - A pair of F64s there gets the verdict that the chosen tolerance alone would give it. It's counted once, for that tolerance and no other.
 
 That covers one pair at one place. What a call under a plan returns is only tested: that it reaches every pair, that its report has the right floats, location and pattern, and that its tally gives those counts.

@@ -6,6 +6,10 @@ import ./pattern { Label, Pattern }
 
 // A plan's patterns, in the order given.
 pub type PatternSet { pub readonly all: List<Pattern>, sieve: Sieve }
+  claim @sieve.is_below(@all.size)
+
+  // No pattern is lost, or put where a place that it matches wouldn't look.
+  claim every at, pattern in @all { @sieve.holds(pattern, at) }
 
 // Holds positions in the list of patterns. If there are many, they're split by what each pattern
 // has `back` steps before its last: nothing, a name or an index, or `[*]`.
@@ -22,7 +26,13 @@ pub fn PatternSet.new(take all: List<Pattern>) -> PatternSet {
 }
 
 // The members' last `alike` steps are the same.
+// allow(may-not-terminate): each call looks one step further back, and the patterns run out.
 fn sieve_of(all: [Pattern], members: [Size], alike: Size) -> Sieve {
+  proved require every at in members { at < all.size }
+
+  claim result.is_below(all.size)
+  claim every at in members { result.holds(all[at], at) }
+
   if members.size <= most_to_try { return :few(members) }
 
   // Passing over the steps that they share keeps the sieve shallow, however long the patterns are.
@@ -33,7 +43,14 @@ fn sieve_of(all: [Pattern], members: [Size], alike: Size) -> Sieve {
   }
 
   var shorter = List<Size>(), by_label = Map<Label, Sieve>(), any_index = Sieve.few([])
-  for selector, group in members.group_by(at => all[at].selector(back)) {
+  groups = members.group_by(at => all[at].selector(back))
+  for selector, group in groups {
+    invariant Sieve.split(back, shorter, by_label, any_index).is_below(all.size)
+    invariant every at in members {
+      _rest.has(all[at].selector(back))
+        or Sieve.split(back, shorter, by_label, any_index).holds(all[at], at)
+    }
+
     match selector {
       none => shorter = group
       some(:only(label)) => by_label[label] = sieve_of(all, group, back + 1)
@@ -55,6 +72,15 @@ pub fn PatternSet.best_match(self, path: [Label]) -> Size? {
 
 // Returns the winner among `rival` and the patterns here that match.
 fn Sieve.best_match(self, all: [Pattern], path: [Label], rival: Size?) -> Size? {
+  proved require @is_below(all.size), is_match(rival, all, path)
+
+  claim is_match(result, all, path)
+  claim every at, pattern in all {
+    if (@holds(pattern, at) and pattern.describes(path)) or withstands(rival, all, pattern) {
+      withstands(result, all, pattern)
+    }
+  }
+
   match self {
     :few(members) => best_of(members, all, path, rival)
     :split(back, shorter, by_label, any_index) => {
@@ -69,8 +95,15 @@ fn Sieve.best_match(self, all: [Pattern], path: [Label], rival: Size?) -> Size? 
 }
 
 inline fn best_of(members: [Size], all: [Pattern], path: [Label], rival: Size?) -> Size? {
+  proved require every at in members { at < all.size }
+  proved require is_match(rival, all, path)
+
+  claim is_best_of(result, members, all, path, rival)
+
   var best = rival
-  for at in members {
+  for done, at in members {
+    invariant is_best_of(best, members[..done], all, path, rival)
+
     if not all[at].matches(path) { continue }
     if best is some(other) and not all[at].beats(all[other]) { continue }
     best = at

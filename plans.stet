@@ -27,6 +27,11 @@ pub fn Plan.new(default: Tolerance, overrides: [(Text, Tolerance)]) -> Plan fail
     identical(result.default, default) and is_read_from(result, overrides)
   }
 
+  // The same patterns are always sorted into the same branches.
+  claim if succeeds {
+    identical(result.patterns.value, PatternSet(result.patterns.all))
+  }
+
   var patterns = List<Pattern>(), tolerances = List<Tolerance>(), seen = Set<Text>()
   for (text, tolerance) in overrides {
     patterns.push(parse(text))

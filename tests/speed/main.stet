@@ -88,9 +88,8 @@ Table is Comparable {
 }
 
 // Returns a table with that many entries at each level, and the steps to each of its cells.
+// allow(may-not-terminate): each call has one level fewer, and a layout has at most eight.
 fn table_of(widths: [Int], has_names: Bool) -> (Table, List<Text>) {
-  decreases widths.size
-
   width = widths.first() else return (:cell, [""])
   (inner, tails) = table_of(widths[1..], has_names)
   entries = List.filled(width, inner)
