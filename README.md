@@ -35,6 +35,7 @@ Two finite floats are close if they meet **any one** of the limits. Each is zero
 
 - The two zeros are equal. An infinity matches only itself, whatever the limits. NaN matches nothing, unless you set `nan_matches_nan: true`, and then it matches only NaN.
 - **Closeness isn't transitive.** Within 1.0, 0 is close to 1 and 1 is close to 2, but 0 isn't close to 2. So don't sort, group or deduplicate by it. For the same reason, a solver whose steps are each close to the last can still be far from its answer.
+- **A relative limit of 1 accepts any two finite floats of one sign,** such as 1 and 1e300, **and one of 2 accepts any two finite floats at all.** So keep `relative` well under 1.
 - Any number but zero is at a relative distance of 1 from zero, so set `absolute` too if a result may be zero.
 - A pair that meets a limit in exact arithmetic always passes, even where its difference overflows. The difference and the ratio are rounded to F64s, so a pair that misses by less than the limit's last place may pass too.
 - A limit can be infinite, but a negative or NaN one panics. For one that comes from input, `approx.Margin.of(x)` returns none instead.
@@ -145,6 +146,7 @@ test "a coarse stage, and a rougher method" {
 Each of the three limits is multiplied by the factor, so one that's zero stays zero. The choice about NaN is kept. In a plan, the default and every override are scaled, and the patterns and their order are kept.
 
 - **The factor** has to be finite and at least 1. Any other fails with a `FactorError`, which has the `factor`.
+- **Scaling can stop `relative` from checking anything.** 0.001 scaled by 1000 is 1. A relative limit of 1 accepts any two finite floats of one sign, and one of 2 accepts any two finite floats at all. That isn't an error, so keep the product well under 1, for a plan's default and for each override.
 - **`ulps`** goes to the whole number that's nearest to the exact product, and a half goes up. So 3 scaled by 1.5 is 5. But 5 scaled by 1.7 is 8, since that F64 is a little under 17/10.
 - **Each scaling rounds,** so scaling twice can differ from scaling once by the product. For a series of stages, scale the original each time.
 - **A limit that grows too large** isn't an error. `absolute` or `relative` becomes infinite, and `ulps` stops at the largest u64. Each of those accepts any two finite floats.
@@ -163,7 +165,7 @@ The laws are in proved.stet and proofs/.
 - Equal floats are close, including the two zeros. An infinity matches only itself, and NaN matches only NaN, exactly when that's requested.
 - Unequal finite floats pass exactly when their rounded difference or their computed ratio is within its limit, or they're at most `ulps` steps apart, going from each float to the next. The ratio's accuracy is only tested.
 - A report gives the two floats, each on its own side, and those same three distances. For F64s, none of those is within its limit.
-- For F64s, a relative limit under 1 never by itself accepts opposite signs, or zero against another number.
+- For F64s, a relative limit under 1 never by itself accepts opposite signs, or zero against another number. One of 1 or more accepts any two finite floats of one sign.
 
 **Containers,** with one tolerance. For items of any type, and so for any nesting, unless the comparison panics or never ends:
 - A list, a slice, an array or a deque passes exactly when the sizes match and every pair passes.
@@ -198,6 +200,7 @@ No index, sum or conversion in the package can fail, unless a tally counts past 
 ## What's only tested
 - That the rounded ratio is the true one or an F64 next to it, and so that a pair which meets the relative limit always passes. The claims only give its formula. All three measures are checked against exact arithmetic, for F64s and F32s.
 - That the ratio of unequal floats is never zero. So it's only tested that `Tolerance {}` asks for equality, and that a `relative` left at zero accepts nothing more.
+- That a relative limit of 2 accepts any two finite floats, and that one of 1 accepts any two F32s of one sign.
 - That a tie goes to the first pair, and that the multiple by which a gap is ranked is never NaN.
 - Which part of a record or a variant is reported, and under what name. That's checked against a slow model on generated trees, and by examples.
 - One pass through nested containers, by nesting each kind 200 deep.

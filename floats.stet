@@ -9,7 +9,8 @@ pub type Margin = F64 where it >= 0.0
 pub data Tolerance {
   // The most that |left - right| may be.
   absolute: Margin = 0.0,
-  // The most that |left - right| / max(|left|, |right|) may be.
+  // The most that |left - right| / max(|left|, |right|) may be. A limit of 1 accepts any two finite
+  // floats of one sign, and one of 2 accepts any two finite floats at all.
   relative: Margin = 0.0,
   // The most steps that may lead from one to the other, going from each float to the next of the
   // same type.
@@ -30,6 +31,9 @@ FactorError is Shown {
 // Returns a tolerance with each limit multiplied by `factor`, and the same choice about NaN. `ulps`
 // goes to the nearest whole number, and a half goes up. A limit that grows too large for its type
 // accepts any two finite floats.
+//
+// `relative` stops checking long before that. At 1 it accepts any two finite floats of one sign,
+// and at 2 any two finite floats at all.
 //
 // Fails unless the factor is finite and at least 1.
 pub fn Tolerance.scaled(self, factor: F64) -> Tolerance fails FactorError {

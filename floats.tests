@@ -25,6 +25,25 @@ test "a relative tolerance includes its limit, even if the difference is rounded
   expect gap_between(0.1, 0.4).relative == 0.75
 }
 
+test "a relative limit of 1 accepts finite floats of one sign, and 2 accepts any" (
+  a: F64,
+  b: F64,
+  c: F32,
+  d: F32,
+) {
+  one = Tolerance { relative: 1.0 }
+  two = Tolerance { relative: 2.0 }
+  if are_finite(a, b) {
+    expect is_close(a.abs(), b.abs(), one) and is_close(-a.abs(), -b.abs(), one)
+    expect is_close(a, b, two)
+  }
+
+  if are_finite(c, d) {
+    expect is_close(c.abs(), d.abs(), one) and is_close(-c.abs(), -d.abs(), one)
+    expect is_close(c, d, two)
+  }
+}
+
 // Neither a share such as 0.82 nor the ratio is an F64, so both have to round to the same one.
 test "a whole percentage meets the relative tolerance that's written for it" {
   for percent in 1..=200 {

@@ -43,7 +43,8 @@ pub fn Plan.new(default: Tolerance, overrides: [(Text, Tolerance)]) -> Plan fail
 }
 
 // Returns a plan with the same patterns in the same order, whose default and overrides are each
-// scaled as `Tolerance.scaled` does it.
+// scaled as `Tolerance.scaled` does it. A relative limit that reaches 1 accepts any two finite
+// floats of one sign, and one that reaches 2 accepts any two finite floats at all.
 //
 // Fails unless the factor is finite and at least 1.
 pub fn Plan.scaled(self, factor: F64) -> Plan fails FactorError {

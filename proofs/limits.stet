@@ -96,6 +96,28 @@ pub proof fn a_wrong_sign_is_never_relatively_close(low: F64, high: F64, relativ
   }
 }
 
+// The documentation warns of this. floats.tests checks that a limit of 2 accepts any signs.
+pub proof fn a_relative_limit_of_one_only_checks_signs(low: F64, high: F64, relative: Margin) {
+  require low.is_finite(), high.is_finite(), low < high, relative >= 1.0
+  require low >= 0.0 or high <= 0.0
+
+  claim is_close(low, high, Tolerance { relative })
+
+  (smaller, larger) = if low.abs() < high.abs() { (low, high) } else { (high, low) }
+  prove larger / larger == 1.0
+  if low >= 0.0 {
+    prove larger - smaller <= larger - 0.0
+    prove (larger - smaller) / larger <= larger / larger
+  } else {
+    prove larger - smaller >= larger - 0.0
+    prove (larger - smaller) / larger <= larger / larger
+  }
+
+  prove smaller / larger >= 0.0
+  prove 1.0 - smaller / larger <= 1.0 - 0.0
+  prove ratio(low, high) <= 1.0
+}
+
 // This rests on the ratio of unequal floats being above zero. The prover can't show that, since it
 // doesn't know how far apart neighboring floats are. tests/exact.tests tries the smallest ratios.
 pub proof fn no_tolerance_means_equality(a: F64, b: F64, c: F32, d: F32) {

@@ -62,6 +62,14 @@ test "a limit that grows too large accepts any two finite floats, and nothing mo
   expect is_close(-largest, largest, scaled) and not is_close(largest, infinity, scaled)
 }
 
+test "a relative limit that's scaled to 1 only checks signs, and at 2 not even those" {
+  fine = Tolerance { relative: 0.001 }
+  expect not is_close(1.0, 1e300, fine.scaled(999.0))
+  expect is_close(1.0, 1e300, fine.scaled(1000.0)) and not is_close(-1.0, 1.0, fine.scaled(1000.0))
+  expect is_close(-largest, largest, fine.scaled(2000.0))
+  expect not is_close(largest, infinity, fine.scaled(2000.0))
+}
+
 test "a factor that's under 1 or isn't finite is refused, and the error gives it" {
   factor = each(0.5, 0.0, -2.0, F64.nan(), infinity, -infinity, -0.0, 1.0.nextafter(0.0))
   tolerance = each(Tolerance {}, Tolerance { absolute: 1.0, ulps: 1 })
