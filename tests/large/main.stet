@@ -1,21 +1,6 @@
 // The program that test/large.sh builds and runs. It panics at a wrong answer.
-import approx { Comparable, Pairs, Plan, Tolerance }
-
-data Node { mass: F64, next: Box<Node>? = none }
-
-Node is Comparable {
-  fn pair_parts(self, other: Node, edit pairs: Pairs) {
-    pairs.part("mass", @mass, other.mass)
-    pairs.part("next", @next, other.next)
-  }
-}
-
-// The masses rise toward the far end, so against zeros each node's is the worst so far.
-fn chain(size: Int, rise: F64) -> Node {
-  var node = Node { mass: rise * F64(size) }
-  for at in reverse 1..size { node = Node { mass: rise * F64(at), next: Box.of(node) } }
-  node
-}
+import approx { Plan, Tolerance }
+import ./chains { chain }
 
 fn confirm(what: Str, holds: Bool) {
   if not holds { panic("wrong: {what}") }
