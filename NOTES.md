@@ -27,7 +27,7 @@ None.
 - Differences that overflow all rank as infinite. So with only an absolute limit, 1e308 against -1e308 is reported ahead of a later 1.7e308 against -1.7e308.
 - Refusing structures for their exact parts takes no longer than passing them, apart from printing the one that's reported. With one tolerance, nothing after the first difference in shape or in an exact part is compared.
 - An exact part goes by `==` alone, so a NaN in one matches nothing, even with `nan_matches_nan`.
-- Comparison recurses, so a structure that's too deep for the stack panics. In a built program, a linked list of 300,000 simple nodes works, with or without a plan, and one of 500,000 overflows.
+- Comparison recurses, so a structure that's too deep for the stack panics. README.md gives a depth that works for each kind of build, and approx.stet has to give the same figures.
 - A Frozen is compared, and counted in a tally, once for each path that leads to it.
 - An optional, a Box or a Frozen adds no step to a location. A value against none is a mismatch of shapes.
 - A report whose location is empty prints without `at`, even if its path has parts with empty names.

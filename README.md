@@ -152,10 +152,22 @@ Each of the three limits is multiplied by the factor, so one that's zero stays z
 - **A limit that grows too large** isn't an error. `absolute` or `relative` becomes infinite, and `ulps` stops at the largest u64. Each of those accepts any two finite floats.
 
 ## Limits
-- **Depth.** Comparison recurses, and panics if it runs out of stack. In a built program, which has 64 MiB, a linked list of 300,000 simple nodes works, with or without a plan, and one of 500,000 doesn't. The exact limit depends on your `pair_parts` and on the build. Allow a third as many in a test, and a quarter as many if each node holds the next in a list.
-- **Shared values.** A `Frozen` is compared, and counted in a tally, once for each path that leads to it. So a tree that shares both children at every level takes time that doubles with its depth.
-- **Exact parts** are only printed if they're reported, so refusing many large ones takes no longer than passing them. But under a plan, your `pair_parts` goes on being called after a wrong shape is found, so keep the texts that it builds for `mismatch` short.
-- **Time** is otherwise in proportion to the structure's size. A large plan looks its patterns up, so you can give each of 100,000 measurements its own override. Each place then costs more only for long patterns, or for many that nearly match it with `[*]` in different steps.
+**Depth.** Comparison recurses, and panics if it runs out of stack. A linked list of this many simple nodes works, with or without a plan:
+
+| Kind of build | Each holds the next in a `Box` | Each holds the next in a list |
+|-|-:|-:|
+| Optimized: a release, `stet build`, `stet test --optimized` | 300,000 | 75,000 |
+| Development: `stet build --dev`, `stet run`, `stet test` | 100,000 | 25,000 |
+| For a debugger: `stet build --debug` | 50,000 | 20,000 |
+| JavaScript and Wasm: `stet test --js`, `stet test --wasm` | 500 | 250 |
+
+Allow fewer if your `pair_parts` needs much stack, or if the comparison is called from deep in a recursion, from another language or in a browser, where the stack may be smaller.
+
+**Shared values.** A `Frozen` is compared, and counted in a tally, once for each path that leads to it. So a tree that shares both children at every level takes time that doubles with its depth.
+
+**Exact parts** are only printed if they're reported, so refusing many large ones takes no longer than passing them. But under a plan, your `pair_parts` goes on being called after a wrong shape is found, so keep the texts that it builds for `mismatch` short.
+
+**Time** is otherwise in proportion to the structure's size. A large plan looks its patterns up, so you can give each of 100,000 measurements its own override. Each place then costs more only for long patterns, or for many that nearly match it with `[*]` in different steps.
 
 ## What's proved
 The laws are in proved.stet and proofs/.
@@ -208,7 +220,7 @@ No index, sum or conversion in the package can fail, unless a tally counts past 
 - That a scaled `ulps` is the whole number nearest to the product, or else the largest u64. It's checked against exact arithmetic. Whole comparisons under a scaled plan are checked against the slow model.
 - Which steps a name spells, and that a reported location covers its place. Names are checked against the slow model, against the nested parts and items that they spell, and by using each short name's location as a pattern.
 - Which texts are patterns, and that no two mean the same. Every text of up to six characters is tried, from one or two of each kind.
-- That a built program handles a linked list of 300,000 nodes, and that a plan stays quick on deep and wide structures (test/large.sh).
+- That each kind of build handles the depths in the table above (test/depth.sh), and that a plan stays quick on deep and wide structures (test/large.sh).
 - That only the reported exact part is printed, on generated nestings, and that a large shared one is refused quickly (test/speed.sh).
 - That a plan with an override for each float stays quick, in tables of several layouts (test/speed.sh).
 - The text of a report and of a location, what a failed test shows, and comparing an F32 with an F64.

@@ -8,8 +8,14 @@
 // Closeness isn't transitive: a can be close to b, and b to c, while a is far from c. So don't
 // sort, group or deduplicate by it.
 //
-// Comparison recurses, so a structure that's over 50,000 levels deep may overflow the stack. A
-// Frozen is compared once for each path that leads to it. README.md has more on both limits.
+// Comparison recurses, and panics if it runs out of stack. A linked list of this many simple nodes
+// works, where each holds the next in a Box, and where each holds it in a list:
+// - 300,000 and 75,000 in a release, or with `stet build` or `stet test --optimized`
+// - 100,000 and 25,000 with `stet build --dev`, `stet run` or `stet test`
+// - 50,000 and 20,000 with `stet build --debug`
+// - 500 and 250 as JavaScript or Wasm, with `stet test --js` or `stet test --wasm`
+//
+// A Frozen is compared once for each path that leads to it. README.md has more on both limits.
 
 pub module
 
