@@ -115,7 +115,6 @@ pub proof fn a_relative_limit_of_one_only_checks_signs(low: F64, high: F64, rela
 
   prove smaller / larger >= 0.0
   prove 1.0 - smaller / larger <= 1.0 - 0.0
-  prove ratio(low, high) <= 1.0
 }
 
 // This rests on the ratio of unequal floats being above zero. The prover can't show that, since it

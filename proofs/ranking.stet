@@ -57,7 +57,6 @@ pub proof fn no_pair_outranks_the_report(
   }
 
   if compare(a[at], b[at], tolerance) is some(found) and compare(a, b, tolerance) is some(worst) {
-    floats_are_graded(a[at], b[at], 0.0, 0.0, tolerance)
     prove every i in 0..a.size {
       if compare(a[i], b[i], tolerance) is some(each) { is_graded(each, tolerance) }
     }
@@ -111,7 +110,7 @@ pub proof fn the_reported_difference_is_enough(
     is_close(a[at], b[at], Tolerance { absolute: raised, nan_matches_nan })
   }
 
-  no_pair_outranks_the_report(a, b, at, tolerance)
+  no_pair_outranks_the_report(a, b, at, tolerance)  // So this pair ranks no higher than the report.
   if compare(a[at], b[at], tolerance) is some(found) and compare(a, b, tolerance) is some(worst) {
     the_report_leads_to_its_pair(a, b, tolerance)
     if found.difference is :too_far(_, _, gap) and worst.difference is :too_far(_, _, worst_gap) {
