@@ -8,9 +8,9 @@ import ./pattern { Label, Pattern, PatternError, add_steps, parse }
 import ./pattern_set { PatternSet }
 
 // A default tolerance, and overrides for the places that their patterns cover.
-// Each override has the same position in the patterns and in the tolerances.
 pub type Plan {
   default: Tolerance,
+  // Each override has the same position in both of these.
   patterns: Frozen<PatternSet>,
   tolerances: Frozen<List<Tolerance>>,
 }
@@ -89,7 +89,7 @@ pub fn Walk.new(plan: Plan) -> Walk {
   Walk { plan, override_scores: List.filled(plan.tolerances.size, Score {}) }
 }
 
-// A Step that borrows its name, so that a part that passes costs no copy of it.
+// A Step that borrows its name. Only a part that fails needs the name as it was given.
 pub type StepView = part(Str) | item(Size)
 
 pub fn Walk.enter(edit self, step: StepView, take earlier: Discrepancy?) {
@@ -101,8 +101,7 @@ pub fn Walk.enter(edit self, step: StepView, take earlier: Discrepancy?) {
     :item(index) => @path.push(:index(index))
   }
 
-  // A match here is deeper than any before it. Without one, the enclosing place's tolerance goes
-  // on.
+  // A new match is deeper than any before it. Without one, the enclosing place's tolerance goes on.
   for at in size..@path.size {
     enclosing = @winners.last() else none
     @winners.push(@plan.patterns.best_match(@path[..at + 1]) else enclosing)

@@ -1,5 +1,5 @@
 #!/bin/sh
-# Compares the deepest structures that README.md allows, and some wide ones, in a built program.
+# Compares some very deep structures, and some wide ones, in a built program.
 # If the time under a plan grew with the square of a size, this would run for far too long.
 set -eu
 mkdir -p tmp
