@@ -1,27 +1,22 @@
 import sim
 import tasks
+import ./tests/support/helpers { report }
 
 const nan = F64.nan()
 const infinity = F64.infinity()
 const hundredth = Tolerance { absolute: 0.01 }
 
-fn report(found: Discrepancy?) -> Text {
-  if found is some(worst) { "{worst}" } else { "close" }
-}
-
 test "a report gives both floats, and how far apart they are" {
-  expect report(compare(1.0, 1.001, hundredth)) == "close"
-  expect report(compare(1.0, 2.0, hundredth))
-    == "1 vs 2 (absolute 1, relative 0.5, ulps 4503599627370496)"
+  expect report(1.0, 1.001, hundredth) == "close"
+  expect report(1.0, 2.0, hundredth) == "1 vs 2 (absolute 1, relative 0.5, ulps 4503599627370496)"
 
-  expect report(compare(F32(2.0), F32(1.0), hundredth))
-    == "2 vs 1 (absolute 1, relative 0.5, ulps 8388608)"
+  expect report(F32(2.0), F32(1.0), hundredth) == "2 vs 1 (absolute 1, relative 0.5, ulps 8388608)"
 
-  expect report(compare(nan, -infinity, hundredth)) == "NaN vs -Infinity"
+  expect report(nan, -infinity, hundredth) == "NaN vs -Infinity"
 }
 
 test "an F32 is reported as the F64 of the same value" {
-  expect report(compare(F32(0.1), F32.infinity(), hundredth)) == "0.10000000149011612 vs Infinity"
+  expect report(F32(0.1), F32.infinity(), hundredth) == "0.10000000149011612 vs Infinity"
 }
 
 test "an F32 against an F64 is widened, and their last places are counted in F64s" {
@@ -59,14 +54,15 @@ test "lists, slices and arrays are compared item by item" {
 
 test "sequences of different sizes never match" {
   list: List<F64> = [1.0]
-  expect report(compare(list, [1.0, 1.0], hundredth)) == "1 item vs 2"
-  expect report(compare(list, [], hundredth)) == "1 item vs 0"
+  expect report(list, [1.0, 1.0], hundredth) == "1 item vs 2"
+  expect report(list, [], hundredth) == "1 item vs 0"
 }
 
 test "a location leads from the outside in" {
-  worst = compare([[0.0, 0.0, 0.0], [0.0, 0.0, 0.0]], [[0.0, 1.0, 0.0], [0.0, 0.0, nan]], hundredth)
-  expect report(worst) == "at [1][2]: 0 vs NaN"
-  expect worst?.path() == some([Step.item(1), Step.item(2)].list())
+  left = [[0.0, 0.0, 0.0], [0.0, 0.0, 0.0]]
+  right = [[0.0, 1.0, 0.0], [0.0, 0.0, nan]]
+  expect report(left, right, hundredth) == "at [1][2]: 0 vs NaN"
+  expect compare(left, right, hundredth)?.path() == some([Step.item(1), Step.item(2)].list())
 }
 
 test "the worst pair is the one that needs the tolerance loosened the most" {
@@ -124,22 +120,22 @@ test "a deque is compared from its front" {
   deque.push_front(1.0)
   expect is_close(deque, Deque.of([1.001, 2.0, 3.0]), hundredth)
   expect worst_location(deque, Deque.of([1.0, 2.0, 4.0]), hundredth) == "[2]"
-  expect report(compare(deque, Deque.of([1.0]), hundredth)) == "3 items vs 1"
+  expect report(deque, Deque.of([1.0]), hundredth) == "3 items vs 1"
 }
 
 test "none matches only none" {
   readings: List<F64?> = [1.0, none]
   expect is_close(readings, [1.001, none], hundredth)
-  expect report(compare(readings, [nan, none], hundredth)) == "at [0]: 1 vs NaN"
-  expect report(compare(readings, [none, none], hundredth)) == "at [0]: a value vs none"
-  expect report(compare(readings, [1.0, 0.0], hundredth)) == "at [1]: none vs a value"
+  expect report(readings, [nan, none], hundredth) == "at [0]: 1 vs NaN"
+  expect report(readings, [none, none], hundredth) == "at [0]: a value vs none"
+  expect report(readings, [1.0, 0.0], hundredth) == "at [1]: none vs a value"
 }
 
 test "a Box or a Frozen is compared by what it holds" {
   expect is_close(Box.of(1.0), Box.of(1.001), hundredth)
   expect is_close(Frozen.of(1.0), Frozen.of(1.001), hundredth)
-  expect report(compare(Box.of([1.0]), Box.of([nan]), hundredth)) == "at [0]: 1 vs NaN"
-  expect report(compare(Frozen.of([1.0]), Frozen.of([nan]), hundredth)) == "at [0]: 1 vs NaN"
+  expect report(Box.of([1.0]), Box.of([nan]), hundredth) == "at [0]: 1 vs NaN"
+  expect report(Frozen.of([1.0]), Frozen.of([nan]), hundredth) == "at [0]: 1 vs NaN"
 }
 
 data Reading { value: F64, error: F64 }

@@ -1,6 +1,4 @@
-fn plan_of(patterns: [Str]) -> Plan {
-  Plan(Tolerance {}, patterns.map(text => (Text(text), Tolerance {})))
-}
+import ./tests/support/helpers { plan_of }
 
 test "a pattern that's given twice is refused, even with the same tolerance" {
   _ = plan_of(["mass", "**.mass", "mass"]) catch refusal {

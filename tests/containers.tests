@@ -1,21 +1,9 @@
 // Gives every container the same items, and expects the report that a list gets. trees.tests checks
 // that one against a model.
-import approx { Comparable, Tolerance, check, compare, is_close }
+import approx { Tolerance }
+import ./support/helpers { report }
 
-const tolerance = Tolerance { absolute: 0.5 }
-
-// Makes each of the three calls, which have to agree.
-fn report<T: Comparable>(left: T, right: T) -> Text {
-  text = if compare(left, right, tolerance) is some(worst) { "{worst}" } else { "close" }
-  expect is_close(left, right, tolerance) == (text == "close")
-  check(left, right, tolerance) catch worst {
-    expect "{worst}" == text
-    return text
-  }
-
-  expect text == "close"
-  text
-}
+const half = Tolerance { absolute: 0.5 }
 
 // Every list of up to three items, from numbers whose pairs pass, fail, tie and outrank each other.
 fn short_lists() -> List<List<F64>> {
@@ -41,22 +29,22 @@ test "every container reports what a list does" {
   expect lists.size == 1 + 4 + 16 + 64
   for left in lists {
     for right in lists {
-      expected = report(left, right)
-      expect report(left[..], right[..]) == expected
-      expect report(wrapped(left), Deque.of(right)) == expected
-      expect report(some(left), some(right)) == expected
-      expect report(Box.of(left), Box.of(right)) == expected
-      expect report(Frozen.of(left), Frozen.of(right)) == expected
+      expected = report(left, right, half)
+      expect report(left[..], right[..], half) == expected
+      expect report(wrapped(left), Deque.of(right), half) == expected
+      expect report(some(left), some(right), half) == expected
+      expect report(Box.of(left), Box.of(right), half) == expected
+      expect report(Frozen.of(left), Frozen.of(right), half) == expected
       if left is [a, b, c] and right is [x, y, z] {
-        expect report([a, b, c], [x, y, z]) == expected
+        expect report([a, b, c], [x, y, z], half) == expected
       }
     }
   }
 }
 
 test "a deque doesn't match a longer one that begins with it, on either side" {
-  expect report(Deque.of([1.0]), Deque.of([1.0, 2.0])) == "1 item vs 2"
-  expect report(Deque.of([1.0, 2.0]), Deque.of([1.0])) == "2 items vs 1"
+  expect report(Deque.of([1.0]), Deque.of([1.0, 2.0]), half) == "1 item vs 2"
+  expect report(Deque.of([1.0, 2.0]), Deque.of([1.0]), half) == "2 items vs 1"
 }
 
 test "one bad item is found anywhere in a long sequence" {
@@ -65,14 +53,14 @@ test "one bad item is found anywhere in a long sequence" {
   var spoiled = copy zeros
   spoiled[at] = F64.infinity()
 
-  expect report(zeros, spoiled) == "at [{at}]: 0 vs Infinity"
-  expect report(wrapped(zeros), wrapped(spoiled)) == "at [{at}]: 0 vs Infinity"
+  expect report(zeros, spoiled, half) == "at [{at}]: 0 vs Infinity"
+  expect report(wrapped(zeros), wrapped(spoiled), half) == "at [{at}]: 0 vs Infinity"
 }
 
 // Both sides are then the same memory, which mustn't be taken for a match.
 test "a container that holds a NaN doesn't match itself" {
   list: List<F64> = [F64.nan()]
   frozen = Frozen.of(list)
-  expect report(list, list) == "at [0]: NaN vs NaN"
-  expect report(frozen, frozen) == "at [0]: NaN vs NaN"
+  expect report(list, list, half) == "at [0]: NaN vs NaN"
+  expect report(frozen, frozen, half) == "at [0]: NaN vs NaN"
 }

@@ -1,6 +1,7 @@
 // Compares parts whose names spell several steps or none, or can't be written in a pattern.
 import approx { Comparable, Pairs, Plan, Step, Tolerance, compare, compare_under }
-import ./plans { absolute, plan_of, report, tally }
+import ./support/helpers { absolute, plan_of, report_under, tally }
+import ./support/records { named }
 
 data Probe { x: F64, y: F64 = 2.0, cell: F64 = 3.0 }
 
@@ -12,21 +13,12 @@ Probe is Comparable {
   }
 }
 
-// A record with one part.
-data Named<T> { name: Text, inner: T }
-
-Named<T: Comparable> is Comparable {
-  fn pair_parts(self, other: Named<T>, edit pairs: Pairs) { pairs.part(@name, @inner, other.inner) }
-}
-
-fn named<T>(name: Str, take inner: T) -> Named<T> { Named { name, inner } }
-
 test "a location that's copied from a report covers a part with a dot in its name" {
   left = [Probe { x: 1.0 }]
   right = [Probe { x: 1.5 }]
   plan = Plan(absolute(1.0), [("[0].position.x", Tolerance {})])
 
-  expect report(left, right, plan)
+  expect report_under(left, right, plan)
     == "at [0].position.x: 1 vs 1.5 (absolute 0.5, relative 0.3333333333333333, ulps 2251799813685248) under [0].position.x"
   expect compare_under(left, right, plan)?.path()
     == some([Step.item(0), :part("position.x")].list())
@@ -45,7 +37,7 @@ test "a name that begins with an index has no dot before it" {
   right = named("m", named("[1][2]", 1.5))
 
   expect compare(left, right, Tolerance {})?.location() == "m[1][2]"
-  expect report(left, right, Plan(Tolerance {}, [("m[*][2]", absolute(1.0))])) == "close"
+  expect report_under(left, right, Plan(Tolerance {}, [("m[*][2]", absolute(1.0))])) == "close"
 }
 
 test "an empty name is no step, though the path has it" {
@@ -55,11 +47,11 @@ test "an empty name is no step, though the path has it" {
 
   expect worst?.location() == "m[0]"
   expect worst?.path() == some([Step.part("m"), :part(""), :item(0)].list())
-  expect report(left, right, Plan(Tolerance {}, [("m[0]", absolute(1.0))])) == "close"
+  expect report_under(left, right, Plan(Tolerance {}, [("m[0]", absolute(1.0))])) == "close"
 }
 
 test "a report has no location if every name on the way is empty" {
-  expect report(named("", F64.nan()), named("", 1.0), plan_of([])) == "NaN vs 1"
+  expect report_under(named("", F64.nan()), named("", 1.0), plan_of([])) == "NaN vs 1"
 }
 
 test "any other name is one step that no pattern names" {
@@ -142,7 +134,7 @@ test "names that spell steps get the report and tally of the parts and items tha
   (nested_left, nested_right) = (by_nesting(turns, 1.0), by_nesting(turns, 1.5))
 
   expect compare(left, right, Tolerance {})?.location() == spelling(turns)
-  expect report(left, right, plan) == report(nested_left, nested_right, plan)
+  expect report_under(left, right, plan) == report_under(nested_left, nested_right, plan)
   expect tally(left, right, plan) == tally(nested_left, nested_right, plan)
 }
 

@@ -1,5 +1,7 @@
 // Covers records and variants as a user of the package would.
 import approx { Comparable, Discrepancy, Pairs, Step, Tolerance, compare }
+import ./support/helpers { report }
+import ./support/records { Stamp }
 
 const hundredth = Tolerance { absolute: 0.01 }
 
@@ -78,10 +80,6 @@ test "a deep structure is compared in one pass" {
   expect worst?.location() == some("moons[0].".repeat(500) + "mass")
 }
 
-fn report<T: Comparable>(left: T, right: T) -> Text {
-  if compare(left, right, hundredth) is some(worst) { "{worst}" } else { "close" }
-}
-
 // This hands its sequences straight on, so they meet a Pairs that may already hold a discrepancy.
 data Series { label: Text, samples: List<F64>, backlog: Deque<F64>, peak: F64?, is_open: Bool }
 
@@ -105,17 +103,17 @@ test "of several wrong shapes, the first that's compared is reported, whatever t
     is_open: true,
   }
 
-  expect report(series, plain) == "at peak: a value vs none"
+  expect report(series, plain, hundredth) == "at peak: a value vs none"
   series.peak = none
-  expect report(series, plain) == "1 item vs 0"
+  expect report(series, plain, hundredth) == "1 item vs 0"
   series.samples.clear()
-  expect report(series, plain) == "2 items vs 0"
+  expect report(series, plain, hundredth) == "2 items vs 0"
   series.backlog.clear()
-  expect report(series, plain) == "at label: b vs a"
+  expect report(series, plain, hundredth) == "at label: b vs a"
   series.label = "a"
-  expect report(series, plain) == "open: true vs false"
+  expect report(series, plain, hundredth) == "open: true vs false"
   series.is_open = false
-  expect report(series, plain) == "close"
+  expect report(series, plain, hundredth) == "close"
 }
 
 test "a milder discrepancy in a later part doesn't replace a worse one" {
@@ -124,18 +122,12 @@ test "a milder discrepancy in a later part doesn't replace a worse one" {
   expect compare(series, plain, hundredth)?.location() == "peak"
 }
 
-data Stamp { weight: F64 }
-
-Stamp is Comparable {
-  fn pair_parts(self, other: Stamp, edit pairs: Pairs) {
-    pairs.exact("weight", @weight, other.weight)
-  }
-}
-
 test "an exact part goes by ==, and not by the tolerance or by how it prints" {
-  expect report(Stamp { weight: 0.001 }, Stamp { weight: 0.0 }) == "at weight: 0.001 vs 0"
-  expect report(Stamp { weight: -0.0 }, Stamp { weight: 0.0 }) == "close"
-  expect report(Stamp { weight: F64.nan() }, Stamp { weight: F64.nan() }) == "at weight: NaN vs NaN"
+  expect report(Stamp { weight: 0.001 }, Stamp { weight: 0.0 }, hundredth)
+    == "at weight: 0.001 vs 0"
+  expect report(Stamp { weight: -0.0 }, Stamp { weight: 0.0 }, hundredth) == "close"
+  expect report(Stamp { weight: F64.nan() }, Stamp { weight: F64.nan() }, hundredth)
+    == "at weight: NaN vs NaN"
 }
 
 data Solid { mesh: List<Int>, x: F64 = 0.0 }
@@ -155,7 +147,7 @@ test "the first exact part that differs outranks an earlier NaN, and the tally g
     Solid { mesh: [1, 2, 3] },
   ]
   expected = "at [1].mesh: [0, 1, 2] vs [1, 2, 3]"
-  expect report(left, right) == expected
+  expect report(left, right, hundredth) == expected
 
   (worst, tally) = approx.tally_under(left, right, approx.Plan(hundredth, [("[*].x", hundredth)]))
   expect worst.map(found => "{found}") == expected
@@ -182,7 +174,7 @@ test "a report is one line, whatever text is in it" {
     (Note { key: odd, body: "x" }, Note { key: odd }),
   )
 
-  expect not report(left, right).chars.any(char => char.is_unsafe_to_print())
+  expect not report(left, right, hundredth).chars.any(char => char.is_unsafe_to_print())
 }
 
 test "only the printed report is escaped, and none of it is cut" {

@@ -1,52 +1,10 @@
 // Compares under plans, as a user of the package would.
-import approx {
-  Comparable, Count, Pairs, Plan, Tolerance, check_under, compare_under, is_close_under,
-  tally_under,
-}
+import approx { Comparable, Count, Pairs, Plan, Tolerance, compare_under, tally_under }
 import cores
+import ./support/helpers { absolute, plan_of, report_under, tally }
+import ./support/records { Grain, Stamp, grains, named }
 
 const nan = F64.nan()
-
-data Grain { name: Text = "dust", position: [F64; 3], mass: F64 }
-
-Grain is Comparable {
-  fn pair_parts(self, other: Grain, edit pairs: Pairs) {
-    pairs.exact("name", @name, other.name)
-    pairs.part("position", @position, other.position)
-    pairs.part("mass", @mass, other.mass)
-  }
-}
-
-// Its part's name comes from data, as it would for the entries of a map.
-data Entry { key: Text, value: F64 }
-
-Entry is Comparable {
-  fn pair_parts(self, other: Entry, edit pairs: Pairs) { pairs.part(@key, @value, other.value) }
-}
-
-fn grains(position: [F64; 3], mass: F64) -> List<Grain> { [Grain { position, mass }] }
-
-pub fn absolute(limit: approx.Margin) -> Tolerance { Tolerance { absolute: limit } }
-
-// Makes each of the calls, which have to agree.
-pub fn report<T: Comparable>(left: T, right: T, plan: Plan) -> Text {
-  text = if compare_under(left, right, plan) is some(worst) { "{worst}" } else { "close" }
-  expect is_close_under(left, right, plan) == (text == "close")
-  expect text == if tally_under(left, right, plan).0 is some(worst) { "{worst}" } else { "close" }
-  check_under(left, right, plan) catch worst {
-    expect "{worst}" == text
-    return text
-  }
-
-  expect text == "close"
-  text
-}
-
-// Gives each count as judged/failed, beginning with the default's.
-pub fn tally<T: Comparable>(left: T, right: T, plan: Plan) -> Text {
-  (_, counts) = tally_under(left, right, plan)
-  counts.map(count => "{count.judged}/{count.failed}").join(" ")
-}
 
 test "a position's absolute limit doesn't excuse a mass" {
   plan = Plan(Tolerance { relative: 1e-9 }, [("[*].position", absolute(0.001))])
@@ -54,10 +12,10 @@ test "a position's absolute limit doesn't excuse a mass" {
   light = grains([1.5e11, 0.0004, 0.0], 1e-9)
   reference = grains([1.5e11, 0.0, 0.0], 1e-9)
 
-  expect report(heavy, reference, plan).starts_with("at [0].mass: ")
+  expect report_under(heavy, reference, plan).starts_with("at [0].mass: ")
   expect compare_under(heavy, reference, plan) is some(worst) and worst.pattern() is none
   expect tally(heavy, reference, plan) == "1/1 3/0"
-  expect report(light, reference, plan) == "close"
+  expect report_under(light, reference, plan) == "close"
 }
 
 test "a misspelt pattern leaves its part to the default" {
@@ -65,7 +23,7 @@ test "a misspelt pattern leaves its part to the default" {
   left = grains([1.5e11, 0.0004, 0.0], 1e-9)
   right = grains([1.5e11, 0.0, 0.0], 1e-9)
 
-  expect report(left, right, plan).starts_with("at [0].position[1]: ")
+  expect report_under(left, right, plan).starts_with("at [0].position[1]: ")
   expect tally_under(left, right, plan).1 == [
     Count { pattern: none, judged: 4, failed: 1 },
     Count { pattern: "[*].positon", judged: 0, failed: 0 },
@@ -74,12 +32,8 @@ test "a misspelt pattern leaves its part to the default" {
 
 test "each pair is ranked against its own tolerance" {
   plan = Plan(absolute(1.0), [("[*].mass", absolute(0.01))])
-  expect report(grains([100.0, 0.0, 0.0], 1.0), grains([103.0, 0.0, 0.0], 1.25), plan)
+  expect report_under(grains([100.0, 0.0, 0.0], 1.0), grains([103.0, 0.0, 0.0], 1.25), plan)
     == "at [0].mass: 1 vs 1.25 (absolute 0.25, relative 0.2, ulps 1125899906842624) under [*].mass"
-}
-
-pub fn plan_of(patterns: [Str]) -> Plan {
-  Plan(Tolerance {}, patterns.map(pattern => (Text(pattern), Tolerance {})))
 }
 
 test "the deepest and then the most particular override wins, in either order" {
@@ -107,17 +61,9 @@ test "anything beats **, and names match whole" {
   expect tally(chain, chain, plan) == "2/0 0/0 1/0 2/0 1/0"
 }
 
-data Stamp { weight: F64 }
-
-Stamp is Comparable {
-  fn pair_parts(self, other: Stamp, edit pairs: Pairs) {
-    pairs.exact("weight", @weight, other.weight)
-  }
-}
-
 test "a float in an exact part is neither excused nor counted" {
   plan = Plan(absolute(9.0), [("weight", absolute(9.0))])
-  expect report(Stamp { weight: 1.0 }, Stamp { weight: 2.0 }, plan) == "at weight: 1 vs 2"
+  expect report_under(Stamp { weight: 1.0 }, Stamp { weight: 2.0 }, plan) == "at weight: 1 vs 2"
   expect tally(Stamp { weight: 1.0 }, Stamp { weight: 2.0 }, plan) == "0/0 0/0"
 }
 
@@ -134,7 +80,7 @@ test "an override replaces the whole tolerance, including the choice about NaN" 
   left = [nan, nan, 5.0]
   right = [nan, nan, 5.5]
 
-  expect report(left, right, plan) == "at [1]: NaN vs NaN under [1]"
+  expect report_under(left, right, plan) == "at [1]: NaN vs NaN under [1]"
   expect compare_under(left, right, plan)?.pattern() == "[1]"
   expect tally(left, right, plan) == "2/0 1/1"
 }
@@ -144,7 +90,7 @@ test "no override excuses a difference in shape" {
   left: List<List<F64>> = [[1.0, 2.0], [3.0]]
   right: List<List<F64>> = [[1.0, 2.0, 9.0], [4.0]]
 
-  expect report(left, right, plan) == "at [0]: 2 items vs 3"
+  expect report_under(left, right, plan) == "at [0]: 2 items vs 3"
   expect tally(left, right, plan) == "1/1 0/0"
 }
 
@@ -152,7 +98,7 @@ test "no override excuses a difference in an exact part" {
   plan = Plan(Tolerance {}, [("name", absolute(F64.infinity()))])
   dust = Grain { position: [0.0; 3], mass: 1.0 }
 
-  expect report(dust, Grain { ..dust, name: "ice" }, plan) == "at name: dust vs ice"
+  expect report_under(dust, Grain { ..dust, name: "ice" }, plan) == "at name: dust vs ice"
   expect tally(dust, Grain { ..dust, name: "ice" }, plan) == "4/0 0/0"
 }
 
@@ -162,26 +108,26 @@ test "a plan reaches through every container, and a wrapper adds no step" {
   (right, expected) =
     each<(List<F32>, Str)>(([0.0, 1.0], "close"), ([F32.nan(), 1.0], "at [0]: 0 vs NaN"))
 
-  expect report(left, right, plan) == expected
-  expect report(left[..], right[..], plan) == expected
-  expect report([left[0], left[1]], [right[0], right[1]], plan) == expected
-  expect report(Deque.of(left), Deque.of(right), plan) == expected
-  expect report(some(left), some(right), plan) == expected
-  expect report(Box.of(left), Box.of(right), plan) == expected
-  expect report(Frozen.of(left), Frozen.of(right), plan) == expected
+  expect report_under(left, right, plan) == expected
+  expect report_under(left[..], right[..], plan) == expected
+  expect report_under([left[0], left[1]], [right[0], right[1]], plan) == expected
+  expect report_under(Deque.of(left), Deque.of(right), plan) == expected
+  expect report_under(some(left), some(right), plan) == expected
+  expect report_under(Box.of(left), Box.of(right), plan) == expected
+  expect report_under(Frozen.of(left), Frozen.of(right), plan) == expected
 }
 
 test "only the printed report escapes its pattern" {
   plan = Plan(Tolerance {}, [("a\nb", Tolerance {})])
-  left = Entry { key: "a\nb", value: nan }
+  left = named("a\nb", nan)
 
-  expect report(left, left, plan) == `at a\u{a}b: NaN vs NaN under a\u{a}b`
+  expect report_under(left, left, plan) == `at a\u{a}b: NaN vs NaN under a\u{a}b`
   expect compare_under(left, left, plan)?.pattern() == "a\nb"
 }
 
 test "a lone float is judged by the default" {
   plan = Plan(absolute(1.0), [("**[*]", Tolerance {})])
-  expect report(1.0, 2.0, plan) == "close"
+  expect report_under(1.0, 2.0, plan) == "close"
 }
 
 test "scaling a plan scales its default and its overrides, and leaves the original" {
@@ -194,7 +140,7 @@ test "scaling a plan scales its default and its overrides, and leaves the origin
   expect tally(left, right, plan.scaled(3.0)) == "3/0 1/1"
 
   for scaled in [plan.scaled(4.0), plan.scaled(2.0).scaled(2.0)] {
-    expect report(left, right, scaled) == "close"
+    expect report_under(left, right, scaled) == "close"
     expect tally(left, right, scaled) == "3/0 1/0"
   }
 
@@ -206,7 +152,7 @@ test "each of a scaled plan's tolerances keeps its own choice about NaN" {
   left = [nan, nan, 5.0]
   right = [nan, nan, 14.0]
 
-  expect report(left, right, plan.scaled(10.0)) == "at [1]: NaN vs NaN under [1]"
+  expect report_under(left, right, plan.scaled(10.0)) == "at [1]: NaN vs NaN under [1]"
   expect tally(left, right, plan.scaled(10.0)) == "2/0 1/1"
 }
 
