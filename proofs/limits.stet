@@ -27,7 +27,8 @@ spec fn meets_a_margin(low: F64, high: F64, tolerance: Tolerance) -> Bool {
 }
 
 // The difference as a share of the larger magnitude. If the difference isn't an F64, this is what's
-// left of 1 after the smaller number's share. tests/exact.tests checks it against the true ratio.
+// left of 1 after the smaller number's share. tests/arithmetic.tests checks it against the true
+// ratio.
 spec fn ratio(low: F64, high: F64) -> F64 {
   (smaller, larger) = if low.abs() < high.abs() { (low, high) } else { (high, low) }
   if larger - (larger - smaller) == smaller {
@@ -118,7 +119,8 @@ pub proof fn a_relative_limit_of_one_only_checks_signs(low: F64, high: F64, rela
 }
 
 // This rests on the ratio of unequal floats being above zero. The prover can't show that, since it
-// doesn't know how far apart neighboring floats are. tests/exact.tests tries the smallest ratios.
+// doesn't know how far apart neighboring floats are. tests/arithmetic.tests tries the smallest
+// ratios.
 pub proof fn no_tolerance_means_equality(a: F64, b: F64, c: F32, d: F32) {
   tested claim is_close(a, b, Tolerance {}) == (a == b)
   tested claim is_close(c, d, Tolerance {}) == (c == d)

@@ -1,4 +1,4 @@
-// What scaling does to a tolerance. tests/exact.tests checks how last places are rounded.
+// What scaling does to a tolerance. tests/arithmetic.tests checks how last places are rounded.
 
 part of proved
 

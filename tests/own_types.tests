@@ -1,7 +1,6 @@
 // Covers records and variants as a user of the package would.
 import approx { Comparable, Discrepancy, Pairs, Step, Tolerance, compare }
 import ./support/helpers { report }
-import ./support/records { Stamp }
 
 const hundredth = Tolerance { absolute: 0.01 }
 
@@ -120,69 +119,4 @@ test "a milder discrepancy in a later part doesn't replace a worse one" {
   plain = Series { label: "a", samples: [0.0], backlog: Deque.of([0.0]), peak: 0.0, is_open: false }
   series = Series { ..plain, peak: 3.0, samples: [2.0], backlog: Deque.of([1.0]) }
   expect compare(series, plain, hundredth)?.location() == "peak"
-}
-
-test "an exact part goes by ==, and not by the tolerance or by how it prints" {
-  expect report(Stamp { weight: 0.001 }, Stamp { weight: 0.0 }, hundredth)
-    == "at weight: 0.001 vs 0"
-  expect report(Stamp { weight: -0.0 }, Stamp { weight: 0.0 }, hundredth) == "close"
-  expect report(Stamp { weight: F64.nan() }, Stamp { weight: F64.nan() }, hundredth)
-    == "at weight: NaN vs NaN"
-}
-
-data Solid { mesh: List<Int>, x: F64 = 0.0 }
-
-Solid is Comparable {
-  fn pair_parts(self, other: Solid, edit pairs: Pairs) {
-    pairs.exact("mesh", @mesh, other.mesh)
-    pairs.part("x", @x, other.x)
-  }
-}
-
-test "the first exact part that differs outranks an earlier NaN, and the tally goes on past it" {
-  left = List.filled(3, Solid { mesh: [0, 1, 2] })
-  right: List<Solid> = [
-    Solid { mesh: [0, 1, 2], x: F64.nan() },
-    Solid { mesh: [1, 2, 3] },
-    Solid { mesh: [1, 2, 3] },
-  ]
-  expected = "at [1].mesh: [0, 1, 2] vs [1, 2, 3]"
-  expect report(left, right, hundredth) == expected
-
-  (worst, tally) = approx.tally_under(left, right, approx.Plan(hundredth, [("[*].x", hundredth)]))
-  expect worst.map(found => "{found}") == expected
-  expect tally.map(count => (count.judged, count.failed)) == [(0, 0), (3, 1)]
-}
-
-// Its part's name comes from data, as it would for the entries of a map.
-data Note { key: Text = "key", body: Text = "", style: Text = "" }
-
-Note is Comparable {
-  fn pair_parts(self, other: Note, edit pairs: Pairs) {
-    pairs.exact(@key, @body, other.body)
-    if @style != other.style { pairs.mismatch(@style, other.style) }
-  }
-}
-
-test "a report is one line, whatever text is in it" {
-  ending = each("\n", "\r\n", "\r", "\u{b}", "\u{c}", "\u{85}", "\u{2028}", "\u{2029}", "\u{1b}[E")
-  odd = "a{ending}b"
-  (left, right) = each(
-    (Note { body: odd }, Note {}),
-    (Note {}, Note { body: odd }),
-    (Note { style: odd }, Note {}),
-    (Note { key: odd, body: "x" }, Note { key: odd }),
-  )
-
-  expect not report(left, right, hundredth).chars.any(char => char.is_unsafe_to_print())
-}
-
-test "only the printed report is escaped, and none of it is cut" {
-  long = "é\\ ".repeat(5000)
-  left = Note { key: "a\tb", body: "{long}\r\n" }
-  worst = compare(left, Note { body: "\n" }, hundredth) else panic("the notes were close")
-
-  expect "{worst}" == `at a\u{9}b: ` + long + `\u{d}\u{a} vs \u{a}`
-  expect worst.location() == "a\tb"
-  expect worst.difference == :mismatch(left.body, "\n")
 }

@@ -2,7 +2,7 @@
 import approx { Comparable, Count, Pairs, Plan, Tolerance, compare_under, tally_under }
 import cores
 import ./support/helpers { absolute, plan_of, report_under, tally }
-import ./support/records { Grain, Stamp, grains, named }
+import ./support/records { Grain, grains }
 
 const nan = F64.nan()
 
@@ -61,12 +61,6 @@ test "anything beats **, and names match whole" {
   expect tally(chain, chain, plan) == "2/0 0/0 1/0 2/0 1/0"
 }
 
-test "a float in an exact part is neither excused nor counted" {
-  plan = Plan(absolute(9.0), [("weight", absolute(9.0))])
-  expect report_under(Stamp { weight: 1.0 }, Stamp { weight: 2.0 }, plan) == "at weight: 1 vs 2"
-  expect tally(Stamp { weight: 1.0 }, Stamp { weight: 2.0 }, plan) == "0/0 0/0"
-}
-
 test "a plan can be used again, and by several threads at once" {
   plan = Plan(Tolerance {}, [("[*].mass", absolute(1.0))])
   masses = List.filled_by(64, index => F64(index))
@@ -94,14 +88,6 @@ test "no override excuses a difference in shape" {
   expect tally(left, right, plan) == "1/1 0/0"
 }
 
-test "no override excuses a difference in an exact part" {
-  plan = Plan(Tolerance {}, [("name", absolute(F64.infinity()))])
-  dust = Grain { position: [0.0; 3], mass: 1.0 }
-
-  expect report_under(dust, Grain { ..dust, name: "ice" }, plan) == "at name: dust vs ice"
-  expect tally(dust, Grain { ..dust, name: "ice" }, plan) == "4/0 0/0"
-}
-
 test "a plan reaches through every container, and a wrapper adds no step" {
   plan = Plan(Tolerance {}, [("[1]", absolute(1.0))])
   left: List<F32> = [0.0, 0.0]
@@ -117,62 +103,7 @@ test "a plan reaches through every container, and a wrapper adds no step" {
   expect report_under(Frozen.of(left), Frozen.of(right), plan) == expected
 }
 
-test "only the printed report escapes its pattern" {
-  plan = Plan(Tolerance {}, [("a\nb", Tolerance {})])
-  left = named("a\nb", nan)
-
-  expect report_under(left, left, plan) == `at a\u{a}b: NaN vs NaN under a\u{a}b`
-  expect compare_under(left, left, plan)?.pattern() == "a\nb"
-}
-
 test "a lone float is judged by the default" {
   plan = Plan(absolute(1.0), [("**[*]", Tolerance {})])
   expect report_under(1.0, 2.0, plan) == "close"
-}
-
-test "scaling a plan scales its default and its overrides, and leaves the original" {
-  plan = Plan(absolute(1.0), [("[*].mass", absolute(0.0625))])
-  left = grains([100.0, 0.0, 0.0], 1.0)
-  right = grains([103.0, 0.0, 0.0], 1.25)
-
-  worst = compare_under(left, right, plan.scaled(3.0))
-  expect worst?.location() == "[0].mass" and worst?.pattern() == "[*].mass"
-  expect tally(left, right, plan.scaled(3.0)) == "3/0 1/1"
-
-  for scaled in [plan.scaled(4.0), plan.scaled(2.0).scaled(2.0)] {
-    expect report_under(left, right, scaled) == "close"
-    expect tally(left, right, scaled) == "3/0 1/0"
-  }
-
-  expect tally(left, right, plan) == "3/1 1/1"
-}
-
-test "each of a scaled plan's tolerances keeps its own choice about NaN" {
-  plan = Plan(Tolerance { absolute: 1.0, nan_matches_nan: true }, [("[1]", absolute(2.0))])
-  left = [nan, nan, 5.0]
-  right = [nan, nan, 14.0]
-
-  expect report_under(left, right, plan.scaled(10.0)) == "at [1]: NaN vs NaN under [1]"
-  expect tally(left, right, plan.scaled(10.0)) == "2/0 1/1"
-}
-
-test "a plan refuses the factors that a tolerance does, with or without overrides" {
-  factor = each(0.5, 0.0, -2.0, nan, F64.infinity())
-  _ = each(plan_of([]), plan_of(["mass"])).scaled(factor) catch approx.FactorError(refusal) {
-    expect refusal.factor.bits() == factor.bits()
-    return
-  }
-
-  panic("the factor was accepted")
-}
-
-test "several threads can scale one plan at once" {
-  plan = Plan(Tolerance {}, [("[*].mass", absolute(1.0))])
-  factors = List.filled_by(64, index => F64(index + 1))
-  tallies = cores.map(
-    factors,
-    factor => tally(grains([0.0; 3], 32.0), grains([0.0; 3], 0.0), plan.scaled(factor)),
-  )
-
-  expect tallies == factors.map(factor => Text(if factor < 32.0 { "3/0 1/1" } else { "3/0 1/0" }))
 }

@@ -1,6 +1,10 @@
-// Scales tolerances, as a user of the package would. plans.tests and trees.tests scale plans.
-import approx { FactorError, Tolerance, is_close }
+// Scales tolerances and plans, as a user of the package would. trees/ scales generated plans.
+import approx { FactorError, Plan, Tolerance, compare_under, is_close }
+import cores
+import ./support/helpers { absolute, plan_of, report_under, tally }
+import ./support/records { grains }
 
+const nan = F64.nan()
 const infinity = F64.infinity()
 const largest = F64.max_value()
 const most_ulps = u64.max_value()
@@ -15,7 +19,7 @@ test "each limit is multiplied, and the choice about NaN is kept" {
 
   expect tolerance.scaled(4.0)
     == Tolerance { absolute: 1.0, relative: 0.5, ulps: 16, nan_matches_nan }
-  expect is_close(F64.nan(), F64.nan(), tolerance.scaled(4.0)) == nan_matches_nan
+  expect is_close(nan, nan, tolerance.scaled(4.0)) == nan_matches_nan
   expect tolerance.scaled(2.0).scaled(2.0) == tolerance.scaled(4.0)
   expect tolerance.scaled(1.0) == tolerance
 }
@@ -71,7 +75,7 @@ test "a relative limit that's scaled to 1 only checks signs, and at 2 not even t
 }
 
 test "a factor that's under 1 or isn't finite is refused, and the error gives it" {
-  factor = each(0.5, 0.0, -2.0, F64.nan(), infinity, -infinity, -0.0, 1.0.nextafter(0.0))
+  factor = each(0.5, 0.0, -2.0, nan, infinity, -infinity, -0.0, 1.0.nextafter(0.0))
   tolerance = each(Tolerance {}, Tolerance { absolute: 1.0, ulps: 1 })
   _ = tolerance.scaled(factor) catch FactorError(refusal) {
     expect refusal.factor.bits() == factor.bits()
@@ -80,6 +84,53 @@ test "a factor that's under 1 or isn't finite is refused, and the error gives it
   }
 
   panic("the factor was accepted")
+}
+
+test "scaling a plan scales its default and its overrides, and leaves the original" {
+  plan = Plan(absolute(1.0), [("[*].mass", absolute(0.0625))])
+  left = grains([100.0, 0.0, 0.0], 1.0)
+  right = grains([103.0, 0.0, 0.0], 1.25)
+
+  worst = compare_under(left, right, plan.scaled(3.0))
+  expect worst?.location() == "[0].mass" and worst?.pattern() == "[*].mass"
+  expect tally(left, right, plan.scaled(3.0)) == "3/0 1/1"
+
+  for scaled in [plan.scaled(4.0), plan.scaled(2.0).scaled(2.0)] {
+    expect report_under(left, right, scaled) == "close"
+    expect tally(left, right, scaled) == "3/0 1/0"
+  }
+
+  expect tally(left, right, plan) == "3/1 1/1"
+}
+
+test "each of a scaled plan's tolerances keeps its own choice about NaN" {
+  plan = Plan(Tolerance { absolute: 1.0, nan_matches_nan: true }, [("[1]", absolute(2.0))])
+  left = [nan, nan, 5.0]
+  right = [nan, nan, 14.0]
+
+  expect report_under(left, right, plan.scaled(10.0)) == "at [1]: NaN vs NaN under [1]"
+  expect tally(left, right, plan.scaled(10.0)) == "2/0 1/1"
+}
+
+test "a plan refuses the factors that a tolerance does, with or without overrides" {
+  factor = each(0.5, 0.0, -2.0, nan, F64.infinity())
+  _ = each(plan_of([]), plan_of(["mass"])).scaled(factor) catch FactorError(refusal) {
+    expect refusal.factor.bits() == factor.bits()
+    return
+  }
+
+  panic("the factor was accepted")
+}
+
+test "several threads can scale one plan at once" {
+  plan = Plan(Tolerance {}, [("[*].mass", absolute(1.0))])
+  factors = List.filled_by(64, index => F64(index + 1))
+  tallies = cores.map(
+    factors,
+    factor => tally(grains([0.0; 3], 32.0), grains([0.0; 3], 0.0), plan.scaled(factor)),
+  )
+
+  expect tallies == factors.map(factor => Text(if factor < 32.0 { "3/0 1/1" } else { "3/0 1/0" }))
 }
 
 // This is README.md's example.

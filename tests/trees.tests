@@ -5,7 +5,7 @@ import approx {
   tally_under,
 }
 import random
-import ./counting { floats_between }
+import ./support/last_places { floats_between }
 
 type Tree = leaf(F64) | row(List<Tree>) | fork(List<Tree>, F64?) | named(Name, Tree)
 

@@ -21,12 +21,3 @@ pub Named<T: Comparable> is Comparable {
 }
 
 pub fn named<T>(name: Str, take inner: T) -> Named<T> { Named { name, inner } }
-
-// A record whose only float is an exact part.
-pub data Stamp { weight: F64 }
-
-pub Stamp is Comparable {
-  fn pair_parts(self, other: Stamp, edit pairs: Pairs) {
-    pairs.exact("weight", @weight, other.weight)
-  }
-}

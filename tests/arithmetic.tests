@@ -2,7 +2,7 @@
 // that the verdict changes there.
 import approx { Comparable, Tolerance, is_close }
 import big { Integer }
-import ./counting { Format, floats_between }
+import ./support/last_places { Format, floats_between }
 
 const largest = F64.max_value()
 const scale = 1126  // Every finite F64 is a whole number once it's multiplied by 2 to this power.

@@ -1,7 +1,67 @@
+// Compares exact parts, which go by `==` and which no tolerance reaches.
+import approx { Comparable, Pairs, Plan, Tolerance, compare, compare_under, tally_under }
+import ./support/helpers { absolute, report, report_under, tally }
+import ./support/records { Grain }
+
+const hundredth = Tolerance { absolute: 0.01 }
+
+// A record whose only float is an exact part.
+data Stamp { weight: F64 }
+
+Stamp is Comparable {
+  fn pair_parts(self, other: Stamp, edit pairs: Pairs) {
+    pairs.exact("weight", @weight, other.weight)
+  }
+}
+
+test "an exact part goes by ==, and not by the tolerance or by how it prints" {
+  expect report(Stamp { weight: 0.001 }, Stamp { weight: 0.0 }, hundredth)
+    == "at weight: 0.001 vs 0"
+  expect report(Stamp { weight: -0.0 }, Stamp { weight: 0.0 }, hundredth) == "close"
+  expect report(Stamp { weight: F64.nan() }, Stamp { weight: F64.nan() }, hundredth)
+    == "at weight: NaN vs NaN"
+}
+
+test "a float in an exact part is neither excused nor counted" {
+  plan = Plan(absolute(9.0), [("weight", absolute(9.0))])
+  expect report_under(Stamp { weight: 1.0 }, Stamp { weight: 2.0 }, plan) == "at weight: 1 vs 2"
+  expect tally(Stamp { weight: 1.0 }, Stamp { weight: 2.0 }, plan) == "0/0 0/0"
+}
+
+test "no override excuses a difference in an exact part" {
+  plan = Plan(Tolerance {}, [("name", absolute(F64.infinity()))])
+  dust = Grain { position: [0.0; 3], mass: 1.0 }
+
+  expect report_under(dust, Grain { ..dust, name: "ice" }, plan) == "at name: dust vs ice"
+  expect tally(dust, Grain { ..dust, name: "ice" }, plan) == "4/0 0/0"
+}
+
+data Solid { mesh: List<Int>, x: F64 = 0.0 }
+
+Solid is Comparable {
+  fn pair_parts(self, other: Solid, edit pairs: Pairs) {
+    pairs.exact("mesh", @mesh, other.mesh)
+    pairs.part("x", @x, other.x)
+  }
+}
+
+test "the first exact part that differs outranks an earlier NaN, and the tally goes on past it" {
+  left = List.filled(3, Solid { mesh: [0, 1, 2] })
+  right: List<Solid> = [
+    Solid { mesh: [0, 1, 2], x: F64.nan() },
+    Solid { mesh: [1, 2, 3] },
+    Solid { mesh: [1, 2, 3] },
+  ]
+  expected = "at [1].mesh: [0, 1, 2] vs [1, 2, 3]"
+  expect report(left, right, hundredth) == expected
+
+  plan = Plan(hundredth, [("[*].x", hundredth)])
+  expect report_under(left, right, plan) == expected
+  expect tally(left, right, plan) == "0/0 3/1"
+}
+
 // Printing an exact part may take far longer than comparing it, so a comparison should print only
 // the one that it reports. Here, printing any other panics.
-import approx { Comparable, Pairs, Plan, Tolerance, compare, compare_under, tally_under }
-
 data Mesh { number: Int, may_be_printed: Bool }
 
 Mesh is Shown {
@@ -72,10 +132,10 @@ test "only the exact part that's reported is ever printed" (drawn: List<Twins>) 
   survey.mark(edit twins)
 
   plan = Plan(Tolerance {}, [("**.x", Tolerance {})])
-  (tallied, tally) = tally_under(twins, twins, plan)
+  (tallied, counts) = tally_under(twins, twins, plan)
   for worst in [compare(twins, twins, Tolerance {}), compare_under(twins, twins, plan), tallied] {
     expect worst.map(found => "{found.difference}") == survey.first
   }
 
-  expect tally.map(count => count.failed) == [0, survey.floats]
+  expect counts.map(count => count.failed) == [0, survey.floats]
 }
