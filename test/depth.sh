@@ -8,7 +8,7 @@ status=0
 # Takes a command of stet's, and the depths for nodes that are held in a Box and in a list.
 try_depths() {
   cat > tmp/depth.stet <<END
-import /tests/large/chains
+import /tests/support/chains
 
 fn main() {
   if not chains.reaches($2, $3) { panic("a report was wrong") }
