@@ -12,6 +12,7 @@ pub fn floats_between(left: F64, right: F64, format: Format) -> u64 {
   u64((floats_from_zero(left, format) - floats_from_zero(right, format)).abs())
 }
 
+// allow(may-not-terminate): only a negative number makes a second call, with a positive one.
 fn floats_from_zero(number: F64, format: Format) -> i128 {
   if number < 0.0 { return -floats_from_zero(-number, format) }
   if number < 1.0.ldexp(format.min_exponent) {

@@ -64,7 +64,7 @@ fn places(twins: Twins, at: List<Text>) -> List<Place> {
 
       list_places(inner, at + [".branches"]) + weights
     }
-    :named(name, inner) => places(inner, at + name.steps.words().map(step => Text(step)))
+    :named(name, inner) => places(inner, (copy at) + name.steps.words().map(step => Text(step)))
     :uneven_rows(_) => [Place { steps: at + [".row"] }]
     :different_cases => [Place { steps: at }]
   }
@@ -108,6 +108,7 @@ fn rule_for(rules: [Rule], steps: [Text]) -> Rule? {
   none
 }
 
+// allow(may-not-terminate): each call has a shorter pattern, or fewer steps.
 fn is_match(pattern: [Text], steps: [Text]) -> Bool {
   first = pattern.first() else return steps.is_empty()
   if first == "**" {
@@ -119,6 +120,7 @@ fn is_match(pattern: [Text], steps: [Text]) -> Bool {
     and is_match(pattern[1..], steps[1..])
 }
 
+// allow(may-not-terminate): the two patterns differ, and each call drops a step of both.
 fn wins(one: [Text], other: [Text]) -> Bool {
   if one.last() == other.last() { return wins(one[..one.size - 1], other[..other.size - 1]) }
   other.last() == "**" or (other.last() == "[*]" and one.last() != "**")

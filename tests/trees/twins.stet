@@ -47,7 +47,7 @@ pub fn tamed(twins: [Twins]) -> List<Twins> {
       Twins.leaves(left, right)
     :rows(inner) | :uneven_rows(inner) => :rows(tamed(inner))
     :forks(inner, _, _) => :forks(tamed(inner), :one, :over_one)
-    :named(name, inner) => :named(name, tamed([inner])[0])
+    :named(name, inner) => :named(name, tamed([copy inner])[0])
     else => :leaves(:hundred, :over_hundred)
   })
 }
