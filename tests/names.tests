@@ -1,6 +1,6 @@
 // Compares parts whose names spell several steps or none, or can't be written in a pattern.
 import approx { Comparable, Pairs, Plan, Step, Tolerance, compare, compare_under }
-import ./support/helpers { absolute, plan_of, report_under, tally }
+import ./support/helpers { absolute, plan_of, report, report_under, tally }
 import ./support/records { named }
 
 data Probe { x: F64, y: F64 = 2.0, cell: F64 = 3.0 }
@@ -174,4 +174,49 @@ test "an index in a name matches only itself and [*], however many digits it has
     (_, counts) = approx.tally_under(named(name, 1.0), named(name, 1.0), plan)
     expect counts.find_where(count => count.judged == 1) == at + 1
   }
+}
+
+// A record whose only part is exact.
+data Serial { name: Text, number: Int }
+
+Serial is Comparable {
+  fn pair_parts(self, other: Serial, edit pairs: Pairs) {
+    pairs.exact(@name, @number, other.number)
+  }
+}
+
+test "an exact part's name spells steps too" {
+  (name, expected) =
+    each(("[2]", "at m[2]: 1 vs 2"), ("", "at m: 1 vs 2"), ("id.major", "at m.id.major: 1 vs 2"))
+
+  left = named("m", Serial { name, number: 1 })
+  right = named("m", Serial { name, number: 2 })
+  plan = Plan(Tolerance {}, [("m", absolute(1.0))])
+  path: List<Step> = [:part("m"), :part(name)]
+
+  expect report(left, right, Tolerance {}) == expected
+  expect report_under(left, right, plan) == expected
+  expect compare(left, right, Tolerance {})?.path() == path
+  expect compare_under(left, right, plan)?.path() == path
+  expect tally(left, right, plan) == "0/0 0/0"
+}
+
+data Overlap { whole: List<F64>, first: F64 }
+
+Overlap is Comparable {
+  fn pair_parts(self, other: Overlap, edit pairs: Pairs) {
+    pairs.part("v", @whole, other.whole)
+    pairs.part("v[0]", @first, other.first)
+  }
+}
+
+test "two parts that spell one place are both judged by its override" {
+  left = Overlap { whole: [1.0], first: 1.0 }
+  right = Overlap { whole: [1.5], first: 4.0 }
+  plan = Plan(Tolerance {}, [("v[0]", absolute(1.0))])
+
+  expect report_under(left, right, plan)
+    == "at v[0]: 1 vs 4 (absolute 3, relative 0.75, ulps 9007199254740992) under v[0]"
+  expect compare_under(left, right, plan)?.path() == some([Step.part("v[0]")].list())
+  expect tally(left, right, plan) == "0/0 2/1"
 }

@@ -36,6 +36,41 @@ test "each pair is ranked against its own tolerance" {
     == "at [0].mass: 1 vs 1.25 (absolute 0.25, relative 0.2, ulps 1125899906842624) under [*].mass"
 }
 
+test "the slightest miss of equality outranks a miss by any finite multiple" {
+  plan = Plan(absolute(0.001), [("[0]", Tolerance {})])
+  left = [1.0, 1.0]
+  right = [1.0000000000000002, 1e9]
+  worst = compare_under(left, right, plan)
+
+  expect worst?.location() == "[0]" and worst?.pattern() == "[0]"
+  expect tally(left, right, plan) == "1/1 1/1"
+}
+
+test "a difference that overflows outranks a miss by any finite multiple" {
+  plan = Plan(absolute(1.0), [("[0]", absolute(1e308))])
+  left = [1e308, 0.0]
+  right = [-1e308, 1e6]
+  worst = compare_under(left, right, plan) else panic("the lists were close")
+
+  expect worst.location() == "[0]" and worst.pattern() == "[0]"
+  expect worst.difference is :too_far(_, _, gap)
+    and gap.absolute == F64.infinity()
+    and gap.relative == 2.0
+  expect tally(left, right, plan) == "1/1 1/1"
+}
+
+test "an override counts an F32's last places in F32s" {
+  plan = Plan(Tolerance {}, [("[*]", Tolerance { ulps: 1 })])
+  next = F32(1.0).nextafter(2.0)
+  left = [F32(1.0), F32(1.0)]
+  right = [next, next.nextafter(2.0)]
+  worst = compare_under(left, right, plan) else panic("the lists were close")
+
+  expect worst.location() == "[1]" and worst.pattern() == "[*]"
+  expect worst.difference is :too_far(_, _, gap) and gap.ulps == 2
+  expect tally(left, right, plan) == "0/0 2/1"
+}
+
 test "the deepest and then the most particular override wins, in either order" {
   two = grains([1.0, 2.0, 3.0], 4.0) + grains([5.0, 6.0, 7.0], 8.0)
   patterns = "[0] [*].position [*].position[2] [1].position[*] **.mass [1].mass".words().list()
@@ -88,6 +123,15 @@ test "no override excuses a difference in shape" {
   expect tally(left, right, plan) == "1/1 0/0"
 }
 
+test "the tally goes on past a value against none, in a deque" {
+  plan = Plan(Tolerance {}, [("[*]", absolute(1.0))])
+  left = Deque<F64?>.of([none, 1.0, 1.0, 1.0])
+  right = Deque<F64?>.of([none, none, 1.5, 4.0])
+
+  expect report_under(left, right, plan) == "at [1]: a value vs none"
+  expect tally(left, right, plan) == "0/0 2/1"
+}
+
 test "a plan reaches through every container, and a wrapper adds no step" {
   plan = Plan(Tolerance {}, [("[1]", absolute(1.0))])
   left: List<F32> = [0.0, 0.0]
@@ -106,4 +150,26 @@ test "a plan reaches through every container, and a wrapper adds no step" {
 test "a lone float is judged by the default" {
   plan = Plan(absolute(1.0), [("**[*]", Tolerance {})])
   expect report_under(1.0, 2.0, plan) == "close"
+}
+
+// It compares its inner list by a separate call, under a plan of its own.
+data Gauge { x: F64, inner: List<F64>, y: F64 }
+
+Gauge is Comparable {
+  fn pair_parts(self, other: Gauge, edit pairs: Pairs) {
+    pairs.part("x", @x, other.x)
+    own_plan = Plan(Tolerance {}, [("[*]", absolute(1.0))]) catch _ { panic("[*] was refused") }
+    if not approx.is_close_under(@inner, other.inner, own_plan) { pairs.mismatch("near", "far") }
+    pairs.part("y", @y, other.y)
+  }
+}
+
+test "a comparison inside a pair_parts leaves the outer one's place and tally alone" {
+  (inner, expected) = each((1.5, "close"), (4.0, "at [0]: near vs far"))
+  plan = Plan(Tolerance {}, [("[*].y", absolute(1.0))])
+  left: List<Gauge> = [Gauge { x: 1.0, inner: [1.0], y: 1.0 }]
+  right: List<Gauge> = [Gauge { x: 1.0, inner: [inner], y: 1.5 }]
+
+  expect report_under(left, right, plan) == expected
+  expect tally(left, right, plan) == "1/0 1/0"
 }

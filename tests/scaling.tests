@@ -49,6 +49,13 @@ test "a product that's just under a half goes down" {
   expect scaled_ulps(5, 1.7) == 8
 }
 
+test "a decimal factor can scale to less than it reads" {
+  scaled = Tolerance { relative: 0.3 }.scaled(3.0)
+  expect scaled.relative == 0.8999999999999999
+  expect not is_close(1.0, 10.0, scaled) and is_close(1.0, 10.0, Tolerance { relative: 0.9 })
+  expect scaled_ulps(10, 1.15) == 11 and scaled_ulps(5, 1.1) == 6
+}
+
 test "each scaling rounds" {
   expect Tolerance { ulps: 1 }.scaled(1.25).scaled(1.25).ulps == 1
   expect scaled_ulps(1, 1.25 * 1.25) == 2
