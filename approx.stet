@@ -21,13 +21,14 @@ pub module
 
 must only panic explicitly
 
-part pairs, built_in, proofs/items
+part pairs, walk, built_in, proofs/items, proofs/judging
 
+import hint
 import type_parts { Array, Optional, Slice }
-import ./discrepancy
-import ./floats
-import ./pattern
-import ./plans { StepView, Walk }
+import ./discrepancy { StepView }
+import ./floats { Binary }
+import ./pattern { Label, add_steps }
+import ./plans { winner_at }
 
 pub type Tolerance = floats.Tolerance
 pub type Margin = floats.Margin

@@ -33,6 +33,16 @@ Difference is Shown {
 // One step from a structure down to something in it.
 pub type Step = part(Text) | item(Size)
 
+// A Step that borrows its name. Only a part that fails needs the name as it was given.
+pub type StepView = part(Str) | item(Size)
+
+pub fn StepView.owned(self) -> Step {
+  match self {
+    :part(name) => :part(name)
+    :item(index) => :item(index)
+  }
+}
+
 // Severities compare field by field, and the greater is the worse.
 data Severity {
   // 2 for a mismatch of shapes, 1 for a float that isn't finite, and 0 for finite floats.
@@ -122,8 +132,8 @@ pub fn inside(take step: Step, take found: Discrepancy) -> Discrepancy {
 pub fn is_worse(one: Discrepancy, other: Discrepancy) -> Bool { one.severity() > other.severity() }
 
 // Nothing is worse than a difference in shape or in an exact part, and a tie goes to the first. So
-// once a comparison has found one, it has its report.
-pub fn is_final(kept: Discrepancy?) -> Bool {
+// once a comparison has found one, its report is settled.
+pub fn is_settled(kept: Discrepancy?) -> Bool {
   kept is some(found) and found.difference is :sizes(_, _) | :mismatch(_, _)
 }
 

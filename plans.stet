@@ -1,18 +1,17 @@
 // Plans, which give each part of a structure its own tolerance.
 
-part walk, proofs/choice
+part proofs/choice
 
-import ./discrepancy { Discrepancy }
-import ./floats { Binary, FactorError, Tolerance }
-import ./pattern { Label, Pattern, PatternError, add_steps, parse }
+import ./floats { FactorError, Tolerance }
+import ./pattern { Label, Pattern, PatternError, parse }
 import ./pattern_set { PatternSet }
 
 // A default tolerance, and overrides for the places that their patterns cover.
 pub type Plan {
-  default: Tolerance,
+  internal readonly default: Tolerance,
   // Each override has the same position in both of these.
-  patterns: Frozen<PatternSet>,
-  tolerances: Frozen<List<Tolerance>>,
+  internal readonly patterns: Frozen<PatternSet>,
+  internal readonly tolerances: Frozen<List<Tolerance>>,
 }
   claim @tolerances.size == @patterns.all.size
 
@@ -58,3 +57,7 @@ pub fn Plan.scaled(self, factor: F64) -> Plan fails FactorError {
   tolerances = @tolerances.map(tolerance => tolerance.scaled(factor))
   Plan { default, patterns: @patterns, tolerances: Frozen.of(tolerances) }
 }
+
+// How many pairs of floats one of a plan's tolerances judged, and how many of those failed. The
+// default has no pattern.
+pub data Count { pattern: Text?, judged: Int, failed: Int }

@@ -1,3 +1,4 @@
+import ./pattern { add_steps }
 import ./tests/support/helpers { plan_of }
 
 test "a pattern that's given twice is refused, even with the same tolerance" {

@@ -1,24 +1,19 @@
 // Follows a comparison under a plan: where it is, which tolerance applies there, and the tally.
 
-part of plans
-
-// How many pairs of floats one of a plan's tolerances judged, and how many of those failed. The
-// default has no pattern.
-pub data Count { pattern: Text?, judged: Int, failed: Int }
+part of approx
 
 type Score { judged: Int = 0, failed: Int = 0 }
 
 // Where a comparison has got to under a plan, and what it has judged.
-pub type Walk {
+type Walk {
   plan: Plan,
   path: List<Label> = [],
   // For each step of the path, the override that applies there, or none for the default.
   winners: List<Size?> = [],
-  // For each part or item that it's in, how long the path was before that, and the worst that had
-  // been found beside it.
-  set_aside: List<(Size, Discrepancy?)> = [],
-  // Whether any of those was final. It stays the worst, wherever the walk goes next.
-  pub readonly has_set_aside_report: Bool = false,
+  // The levels above the current one, from the outermost in.
+  levels: List<Level> = [],
+  // Whether one of those settled the report. It stays settled, wherever the walk goes next.
+  is_settled: Bool = false,
   default_score: Score = Score {},
   override_scores: List<Score>,
 }
@@ -28,41 +23,77 @@ pub type Walk {
   // Which one applies depends only on the place, and not on where the walk has been before.
   claim every at, winner in @winners { winner == winner_at(@plan.patterns, @path[..at + 1]) }
 
-pub fn Walk.new(plan: Plan) -> Walk {
+// What a walk puts back when it returns to a level.
+type Level {
+  // How long the path was there.
+  depth: Size,
+  // The worst that had been found there.
+  worst: Discrepancy?,
+}
+
+fn Walk.new(plan: Plan) -> Walk {
   Walk { plan, override_scores: List.filled(plan.tolerances.size, Score {}) }
 }
 
-// A Step that borrows its name. Only a part that fails needs the name as it was given.
-pub type StepView = part(Str) | item(Size)
+fn pair_under<T: Comparable>(left: T, right: T, plan: Plan) -> Pairs {
+  var pairs = Pairs { judge: :planned(Box.of(Walk(plan))) }
+  left.pair_parts(right, edit pairs)
+  pairs
+}
 
-pub fn Walk.enter(edit self, step: StepView, take earlier: Discrepancy?) {
-  size = @path.size
-  if discrepancy.is_final(earlier) { @has_set_aside_report = true }
-  @set_aside.push((size, earlier))
+fn Pairs.walk(self) -> edit Walk {
+  :planned(walk) = edit @judge else panic("a comparison lost its plan")
+  walk.value
+}
+
+// Compares the two values that `step` leads to. The three functions stay apart to save stack.
+fn Pairs.walk_into<T: Comparable>(edit self, step: StepView, left: T, right: T) {
+  @enter(step)
+  left.pair_parts(right, edit self)
+  @leave(step)
+}
+
+fn Pairs.enter(edit self, step: StepView) {
+  earlier = @worst.take()
+  @walk().enter(step, earlier)
+}
+
+fn Pairs.leave(edit self, step: StepView) {
+  // Inlined, this makes `part` too large to inline, which slows small records by up to 30%.
+  hint.no_inline()
+  earlier = @walk().leave()
+  if earlier is none and @worst is none { return }  // This is usual, and saves moving both.
+  if replace(edit @worst, earlier) is some(found) { @note_inside(step, found) }
+}
+
+// Goes into a part or an item, and keeps what had been found beside it for `leave` to return.
+fn Walk.enter(edit self, step: StepView, take earlier: Discrepancy?) {
+  depth = @path.size
+  if discrepancy.is_settled(earlier) { @is_settled = true }
+  @levels.push(Level { depth, worst: earlier })
   match step {
     :part(name) => add_steps(edit @path, name)
     :item(index) => @path.push(:index(index))
   }
 
   // A new match is deeper than any before it. Without one, the enclosing place's tolerance goes on.
-  for at in size..@path.size {
+  for at in depth..@path.size {
     enclosing = @winners.last() else none
     @winners.push(@plan.patterns.best_match(@path[..at + 1]) else enclosing)
   }
 }
 
-// Leaves the part or item that was entered last, and returns what was set aside then.
-pub fn Walk.leave(edit self) -> Discrepancy? {
-  (size, earlier) = @set_aside.pop() else panic("a walk left a place that it hadn't entered")
-  @path.truncate(size)
-  @winners.truncate(size)
-  earlier
+fn Walk.leave(edit self) -> Discrepancy? {
+  Level { depth, worst } = @levels.pop() else panic("a walk left a place that it hadn't entered")
+  @path.truncate(depth)
+  @winners.truncate(depth)
+  worst
 }
 
 fn Walk.winner(self) -> Size? { try @winners.last() }
 
 // Compares two floats at the current place, and counts them. Returns none if they're close.
-pub fn Walk.judge<T: Binary>(edit self, left: T, right: T) -> Discrepancy? {
+fn Walk.judge<T: Binary>(edit self, left: T, right: T) -> Discrepancy? {
   at = @winner() else return @default_score.judge(left, right, @plan.default)
   found = try @override_scores[at].judge(left, right, @plan.tolerances[at])
   discrepancy.under(@plan.patterns.all[at].text, found)
@@ -76,7 +107,7 @@ fn Score.judge<T: Binary>(edit self, left: T, right: T, tolerance: Tolerance) ->
 }
 
 // Returns the default's count, and then each override's in the order given.
-pub fn Walk.tally(self) -> List<Count> {
+fn Walk.tally(self) -> List<Count> {
   var tally: List<Count> = [@default_score.count(none)]
   for at, pattern in @plan.patterns.all {
     tally.push(@override_scores[at].count(pattern.text.value))
