@@ -25,10 +25,11 @@ part pairs, walk, built_in, proofs/items, proofs/judging
 
 import hint
 import type_parts { Array, Optional, Slice }
-import ./discrepancy { StepView }
+import ./discrepancy
 import ./floats { Binary }
-import ./pattern { Label, add_steps }
+import ./pattern
 import ./plans { winner_at }
+import ./steps { Label, StepView, add_labels }
 
 pub type Tolerance = floats.Tolerance
 pub type Margin = floats.Margin
@@ -36,7 +37,7 @@ pub type FactorError = floats.FactorError
 pub type Gap = floats.Gap
 pub type Discrepancy = discrepancy.Discrepancy
 pub type Difference = discrepancy.Difference
-pub type Step = discrepancy.Step
+pub type Step = steps.Step
 pub type Plan = plans.Plan
 pub type Count = plans.Count
 pub type PatternError = pattern.PatternError

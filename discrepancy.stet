@@ -4,7 +4,7 @@ part proofs/order
 
 import error
 import ./floats { Binary, Gap, Tolerance }
-import ./pattern { Label, add_steps }
+import ./steps { Step, needs_dot }
 
 // The way in which two corresponding parts fail to match. F32s are reported as F64s, which hold
 // them exactly.
@@ -27,19 +27,6 @@ Difference is Shown {
       :sizes(left, right) => "{left.with_noun("item", "items")} vs {right}"
       :mismatch(left, right) => "{left} vs {right}"
     }
-  }
-}
-
-// One step from a structure down to something in it.
-pub type Step = part(Text) | item(Size)
-
-// A Step that borrows its name. Only a part that fails needs the name as it was given.
-pub type StepView = part(Str) | item(Size)
-
-pub fn StepView.owned(self) -> Step {
-  match self {
-    :part(name) => :part(name)
-    :item(index) => :item(index)
   }
 }
 
@@ -104,13 +91,6 @@ pub fn Discrepancy.location(self) -> Text {
   }
 
   location
-}
-
-// A name prints as the steps that it spells, and only a part has a dot before it.
-fn needs_dot(name: Str) -> Bool {
-  var labels = List<Label>()
-  add_steps(edit labels, name)
-  labels is [:name(_), ..]
 }
 
 // Returns the pattern of the override that judged the pair. It's none if a plan's default or a

@@ -1,3 +1,5 @@
+import ./tests/support/texts { all_texts }
+
 test "a pattern is read as names and indexes" {
   expect parse("bodies[2].mass").selectors
     == [:only(:name("bodies")), :only(:index(2)), :only(:name("mass"))]
@@ -30,17 +32,6 @@ test complaint {
   "a\n["                   => `the pattern "a\u{a}[" is malformed`
   " größe\n"               => "accepted"
   "[99999999999999999999]" => "accepted"
-}
-
-// Every text of up to `size` of these characters, which has each kind that the grammar tells apart.
-fn all_texts(size: Int) -> List<Text> {
-  var texts: List<Text> = [""]
-  for _ in 0..size {
-    texts =
-      [Text("")].list() + texts.flat_map(text => "a01*.[]".char_list().map(char => "{text}{char}"))
-  }
-
-  texts
 }
 
 // Adds to `written` each short pattern that begins with `start`, by printing one step at a time.

@@ -2,7 +2,8 @@
 
 part proofs/sifting
 
-import ./pattern { Label, Pattern }
+import ./pattern { Pattern }
+import ./steps { Label }
 
 // A plan's patterns, in the order given.
 pub type PatternSet { pub readonly all: List<Pattern>, sieve: Sieve }
@@ -61,50 +62,50 @@ fn sieve_of(all: [Pattern], members: [Size], alike: Size) -> Sieve {
   :split(back, shorter, by_label, any_index)
 }
 
-// Of the patterns that match the very place that `path` leads to, returns the winner's position.
-pub fn PatternSet.best_match(self, path: [Label]) -> Size? {
-  claim is_best_match(result, @all, path)
+// Of the patterns that match the very place that `labels` lead to, returns the winner's position.
+pub fn PatternSet.best_match(self, labels: [Label]) -> Size? {
+  claim is_best_match(result, @all, labels)
 
   // A small plan saves a call at every step.
-  if @sieve is :few(members) { return best_of(members, @all, path, none) }
-  @sieve.best_match(@all, path, none)
+  if @sieve is :few(members) { return best_of(members, @all, labels, none) }
+  @sieve.best_match(@all, labels, none)
 }
 
 // Returns the winner among `rival` and the patterns here that match.
-fn Sieve.best_match(self, all: [Pattern], path: [Label], rival: Size?) -> Size? {
-  proved require @is_below(all.size), is_match(rival, all, path)
+fn Sieve.best_match(self, all: [Pattern], labels: [Label], rival: Size?) -> Size? {
+  proved require @is_below(all.size), is_match(rival, all, labels)
 
-  claim is_match(result, all, path)
+  claim is_match(result, all, labels)
   claim every at, pattern in all {
-    if (@holds(pattern, at) and pattern.describes(path)) or withstands(rival, all, pattern) {
+    if (@holds(pattern, at) and pattern.describes(labels)) or withstands(rival, all, pattern) {
       withstands(result, all, pattern)
     }
   }
 
   match self {
-    :few(members) => best_of(members, all, path, rival)
+    :few(members) => best_of(members, all, labels, rival)
     :split(back, shorter, by_label, any_index) => {
-      var best = best_of(shorter, all, path, rival)
-      if back >= path.size { return best }
+      var best = best_of(shorter, all, labels, rival)
+      if back >= labels.size { return best }
 
-      label = path[path.size - 1 - back]
-      if by_label.get(label) is some(branch) { best = branch.best_match(all, path, best) }
-      if label is :name(_) { best } else { any_index.best_match(all, path, best) }
+      label = labels[labels.size - 1 - back]
+      if by_label.get(label) is some(branch) { best = branch.best_match(all, labels, best) }
+      if label is :name(_) { best } else { any_index.best_match(all, labels, best) }
     }
   }
 }
 
-inline fn best_of(members: [Size], all: [Pattern], path: [Label], rival: Size?) -> Size? {
+inline fn best_of(members: [Size], all: [Pattern], labels: [Label], rival: Size?) -> Size? {
   proved require every at in members { at < all.size }
-  proved require is_match(rival, all, path)
+  proved require is_match(rival, all, labels)
 
-  claim is_best_of(result, members, all, path, rival)
+  claim is_best_of(result, members, all, labels, rival)
 
   var best = rival
   for done, at in members {
-    invariant is_best_of(best, members[..done], all, path, rival)
+    invariant is_best_of(best, members[..done], all, labels, rival)
 
-    if not all[at].matches(path) { continue }
+    if not all[at].matches(labels) { continue }
     if best is some(other) and not all[at].beats(all[other]) { continue }
     best = at
   }

@@ -3,8 +3,9 @@
 part proofs/choice
 
 import ./floats { FactorError, Tolerance }
-import ./pattern { Label, Pattern, PatternError, parse }
+import ./pattern { Pattern, PatternError, parse }
 import ./pattern_set { PatternSet }
+import ./steps { Label }
 
 // A default tolerance, and overrides for the places that their patterns cover.
 pub type Plan {

@@ -1,4 +1,4 @@
-import ./pattern { add_steps }
+import ./steps { add_labels }
 import ./tests/support/helpers { plan_of }
 
 test "a pattern that's given twice is refused, even with the same tolerance" {
@@ -18,9 +18,9 @@ test "a plan is refused for its first bad pattern" {
 }
 
 // Tries the patterns in both orders.
-fn winner(patterns: [Str], path: [Label]) -> Text {
+fn winner(patterns: [Str], labels: [Label]) -> Text {
   winners = [patterns.list(), patterns.reversed()].map(order => {
-    if plan_of(order).patterns.best_match(path) is some(at) { Text(order[at]) } else { "none" }
+    if plan_of(order).patterns.best_match(labels) is some(at) { Text(order[at]) } else { "none" }
   })
 
   expect winners[0] == winners[1]
@@ -28,26 +28,26 @@ fn winner(patterns: [Str], path: [Label]) -> Text {
 }
 
 test "a pattern matches whole steps, from the start unless it begins with **" {
-  path: List<Label> = [:name("bodies"), :index(12), :name("mass")]
+  labels: List<Label> = [:name("bodies"), :index(12), :name("mass")]
   for text in "bodies[12].mass bodies[*].mass **.mass **[12].mass **.bodies[*].mass".words() {
-    expect winner([text], path) == text
+    expect winner([text], labels) == text
   }
 
   for text in "mass [12].mass **.mas **.ass **[1].mass **[*] **.12.mass **.a.bodies[*].mass".words() {
-    expect winner([text], path) == "none"
+    expect winner([text], labels) == "none"
   }
 }
 
-fn steps_of(names: [Str]) -> List<Label> {
-  var path = List<Label>()
-  for name in names { add_steps(edit path, name) }
-  path
+fn labels_of(names: [Str]) -> List<Label> {
+  var labels = List<Label>()
+  for name in names { add_labels(edit labels, name) }
+  labels
 }
 
 test "a name that prints like other steps is matched as them" {
-  expect winner(["a.b", "**.b"], steps_of(["a.b"])) == "a.b"
-  expect winner(["[0]", "[*]"], steps_of(["[0]"])) == "[0]"
-  expect winner(["a", "**.a"], steps_of(["", "a"])) == "a"
+  expect winner(["a.b", "**.b"], labels_of(["a.b"])) == "a.b"
+  expect winner(["[0]", "[*]"], labels_of(["[0]"])) == "[0]"
+  expect winner(["a", "**.a"], labels_of(["", "a"])) == "a"
 }
 
 test "an index that's too large for an Int matches no item" {

@@ -7,8 +7,8 @@ type Score { judged: Int = 0, failed: Int = 0 }
 // Where a comparison has got to under a plan, and what it has judged.
 type Walk {
   plan: Plan,
-  path: List<Label> = [],
-  // For each step of the path, the override that applies there, or none for the default.
+  labels: List<Label> = [],
+  // For each label, the override that applies there, or none for the default.
   winners: List<Size?> = [],
   // The levels above the current one, from the outermost in.
   levels: List<Level> = [],
@@ -18,14 +18,14 @@ type Walk {
   override_scores: List<Score>,
 }
   claim @override_scores.size == @plan.tolerances.size
-  claim @winners.size == @path.size
+  claim @winners.size == @labels.size
 
   // Which one applies depends only on the place, and not on where the walk has been before.
-  claim every at, winner in @winners { winner == winner_at(@plan.patterns, @path[..at + 1]) }
+  claim every at, winner in @winners { winner == winner_at(@plan.patterns, @labels[..at + 1]) }
 
 // What a walk puts back when it returns to a level.
 type Level {
-  // How long the path was there.
+  // How many labels led there.
   depth: Size,
   // The worst that had been found there.
   worst: Discrepancy?,
@@ -68,24 +68,24 @@ fn Pairs.leave(edit self, step: StepView) {
 
 // Goes into a part or an item, and keeps what had been found beside it for `leave` to return.
 fn Walk.enter(edit self, step: StepView, take earlier: Discrepancy?) {
-  depth = @path.size
+  depth = @labels.size
   if discrepancy.is_settled(earlier) { @is_settled = true }
   @levels.push(Level { depth, worst: earlier })
   match step {
-    :part(name) => add_steps(edit @path, name)
-    :item(index) => @path.push(:index(index))
+    :part(name) => add_labels(edit @labels, name)
+    :item(index) => @labels.push(:index(index))
   }
 
   // A new match is deeper than any before it. Without one, the enclosing place's tolerance goes on.
-  for at in depth..@path.size {
+  for at in depth..@labels.size {
     enclosing = @winners.last() else none
-    @winners.push(@plan.patterns.best_match(@path[..at + 1]) else enclosing)
+    @winners.push(@plan.patterns.best_match(@labels[..at + 1]) else enclosing)
   }
 }
 
 fn Walk.leave(edit self) -> Discrepancy? {
   Level { depth, worst } = @levels.pop() else panic("a walk left a place that it hadn't entered")
-  @path.truncate(depth)
+  @labels.truncate(depth)
   @winners.truncate(depth)
   worst
 }

@@ -2,15 +2,15 @@
 
 part of plans
 
-// The best match at the deepest place on the path that has one.
-pub spec fn winner_at(patterns: PatternSet, path: [Label]) -> Size? {
+// The best match at the deepest place on the way that has one.
+pub spec fn winner_at(patterns: PatternSet, labels: [Label]) -> Size? {
   claim if result is some(at) { at < patterns.all.size }
 
-  if path.is_empty() { return none }
-  patterns.best_match(path) else winner_at(patterns, path[..path.size - 1])
+  if labels.is_empty() { return none }
+  patterns.best_match(labels) else winner_at(patterns, labels[..labels.size - 1])
 }
 
-pub proof fn the_order_of_overrides_is_ignored(one: Plan, other: Plan, path: [Label]) {
+pub proof fn the_order_of_overrides_is_ignored(one: Plan, other: Plan, labels: [Label]) {
   require every pattern in one.patterns.all {
     any twin in other.patterns.all { identical(pattern, twin) }
   }
@@ -19,16 +19,16 @@ pub proof fn the_order_of_overrides_is_ignored(one: Plan, other: Plan, path: [La
     any twin in one.patterns.all { identical(pattern, twin) }
   }
 
-  claim match (winner_at(one.patterns, path), winner_at(other.patterns, path)) {
+  claim match (winner_at(one.patterns, labels), winner_at(other.patterns, labels)) {
     (some(a), some(b)) => one.patterns.all[a].is_same_as(other.patterns.all[b])
     (none, none) => true
     else => false
   }
 
-  decreases path.size
+  decreases labels.size
 
-  if not path.is_empty() {
-    the_order_of_overrides_is_ignored(one, other, path[..path.size - 1])
+  if not labels.is_empty() {
+    the_order_of_overrides_is_ignored(one, other, labels[..labels.size - 1])
   }
 }
 
@@ -51,10 +51,10 @@ spec fn is_scaled(scaled: Plan, plan: Plan, factor: F64) -> Bool {
     }
 }
 
-pub proof fn scaling_keeps_the_winner(plan: Plan, scaled: Plan, factor: F64, path: [Label]) {
+pub proof fn scaling_keeps_the_winner(plan: Plan, scaled: Plan, factor: F64, labels: [Label]) {
   require is_scaled(scaled, plan, factor)
 
-  claim match (winner_at(plan.patterns, path), winner_at(scaled.patterns, path)) {
+  claim match (winner_at(plan.patterns, labels), winner_at(scaled.patterns, labels)) {
     (some(a), some(b)) => plan.patterns.all[a].is_same_as(scaled.patterns.all[b])
     (none, none) => true
     else => false

@@ -13,7 +13,7 @@ internal fn one_tolerance_judges_and_counts_a_pair(
   right: F64,
 ) -> Discrepancy? {
   spec before = old walk
-  spec winner = winner_at(before.plan.patterns, before.path)
+  spec winner = winner_at(before.plan.patterns, before.labels)
 
   claim identical(
     result,

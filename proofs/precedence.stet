@@ -2,12 +2,12 @@
 
 part of pattern
 
-// Whether the path ends with the pattern's steps, and has others before them only if `**` allows
+// Whether the labels end with the pattern's steps, and have others before them only if `**` allows
 // it.
-pub spec fn Pattern.describes(self, path: [Label]) -> Bool {
-  (path.size == @selectors.size or (@starts_anywhere and path.size > @selectors.size))
+pub spec fn Pattern.describes(self, labels: [Label]) -> Bool {
+  (labels.size == @selectors.size or (@starts_anywhere and labels.size > @selectors.size))
     and every back in 0..@selectors.size {
-      match (@mark(back), path[path.size - 1 - back]) {
+      match (@mark(back), labels[labels.size - 1 - back]) {
         (:step(:only(wanted)), label) => wanted == label
         (:step(:any_index), :index(_) | :long_index(_)) => true
         else => false
@@ -38,19 +38,19 @@ pub spec fn Pattern.is_same_as(self, other: Pattern) -> Bool {
   @starts_anywhere == other.starts_anywhere and @selectors == other.selectors
 }
 
-pub proof fn matches_what_it_describes(pattern: Pattern, path: [Label]) {
-  claim pattern.matches(path) == pattern.describes(path)
+pub proof fn matches_what_it_describes(pattern: Pattern, labels: [Label]) {
+  claim pattern.matches(labels) == pattern.describes(labels)
 }
 
-pub proof fn beats_is_that_order(one: Pattern, other: Pattern, path: [Label]) {
-  require one.describes(path), other.describes(path)
+pub proof fn beats_is_that_order(one: Pattern, other: Pattern, labels: [Label]) {
+  require one.describes(labels), other.describes(labels)
 
   claim one.beats(other) == one.precedes(other)
 }
 
 // So nothing is left for the order of the overrides to decide.
-pub proof fn one_of_two_matches_wins(one: Pattern, other: Pattern, path: [Label]) {
-  require one.describes(path), other.describes(path)
+pub proof fn one_of_two_matches_wins(one: Pattern, other: Pattern, labels: [Label]) {
+  require one.describes(labels), other.describes(labels)
 
   claim one.is_same_as(other) or one.beats(other) != other.beats(one)
 }

@@ -3,17 +3,17 @@
 part of pattern_set
 
 // Whether `best` is the pattern that matches this very place and wins over the others that do.
-spec fn is_best_match(best: Size?, all: [Pattern], path: [Label]) -> Bool {
-  at = best else return every pattern in all { not pattern.describes(path) }
+spec fn is_best_match(best: Size?, all: [Pattern], labels: [Label]) -> Bool {
+  at = best else return every pattern in all { not pattern.describes(labels) }
 
-  at < all.size and all[at].describes(path) and every other in all {
-    if other.describes(path) { all[at].is_same_as(other) or all[at].precedes(other) }
+  at < all.size and all[at].describes(labels) and every other in all {
+    if other.describes(labels) { all[at].is_same_as(other) or all[at].precedes(other) }
   }
 }
 
 // Whether `best`, if there is one, matches this place.
-spec fn is_match(best: Size?, all: [Pattern], path: [Label]) -> Bool {
-  if best is some(at) { at < all.size and all[at].describes(path) }
+spec fn is_match(best: Size?, all: [Pattern], labels: [Label]) -> Bool {
+  if best is some(at) { at < all.size and all[at].describes(labels) }
 }
 
 // Whether there's a `best`, and the challenger doesn't beat it.
@@ -26,11 +26,11 @@ spec fn is_best_of(
   best: Size?,
   members: [Size],
   all: [Pattern],
-  path: [Label],
+  labels: [Label],
   rival: Size?,
 ) -> Bool {
-  is_match(best, all, path) and every at, pattern in all {
-    if (members.has(at) and pattern.describes(path)) or withstands(rival, all, pattern) {
+  is_match(best, all, labels) and every at, pattern in all {
+    if (members.has(at) and pattern.describes(labels)) or withstands(rival, all, pattern) {
       withstands(best, all, pattern)
     }
   }
