@@ -54,24 +54,30 @@ pub fn Pattern.matches(self, labels: [Label]) -> Bool {
 }
 
 // Returns what the pattern asks of the step that many before its last, or none if it's too short.
-pub fn Pattern.selector(self, back: Size) -> Selector? {
+pub fn Pattern.selector(self, back: Size) -> read Selector? {
   if back < @selectors.size { @selectors[@selectors.size - 1 - back] } else { none }
 }
 
 // Of two patterns that match the same place, whether this one wins.
 pub fn Pattern.beats(self, other: Pattern) -> Bool {
   for back in 0..@selectors.size + 1 {
-    if @strength(back) != other.strength(back) { return @strength(back) > other.strength(back) }
+    (own, rival) = (@strength(back), other.strength(back))
+    if own != rival { return Int(own) > Int(rival) }
   }
 
   false
 }
 
-// How particular the pattern is, that many steps before its last.
-fn Pattern.strength(self, back: Size) -> Int {
-  if back >= @selectors.size {
-    return if @starts_anywhere { 0 } else { 2 }
-  }
+// How particular a pattern is about one step, from the least to the most.
+type Strength = any_steps | any_index | exact
 
-  if @selectors[@selectors.size - 1 - back] is :any_index { 1 } else { 2 }
+// A pattern's start is as exact as a name, since it allows just one thing, which is that the place
+// has no earlier step. Their tie never decides anything. If two patterns match one place, and one
+// starts there without `**`, the other has no step left either. So a start only has to beat `**`.
+fn Pattern.strength(self, back: Size) -> Strength {
+  match @selector(back) {
+    some(:only(_)) => :exact
+    some(:any_index) => :any_index
+    none => if @starts_anywhere { :any_steps } else { :exact }
+  }
 }
