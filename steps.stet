@@ -39,13 +39,13 @@ pub fn add_labels(edit labels: List<Label>, name: Str) {
   if name.is_empty() { return }
 
   // Most names have no separator, and are one label whether or not they can be written.
-  if name.bytes.find_in(separators) is not none {
-    size = labels.size
-    if read_labels(name, label => labels.push(label)) { return }
-    labels.truncate(size)
-  }
+  if name.bytes.find_in(separators) is none { return labels.push(:name(name)) }
 
-  labels.push(:name(name))
+  size = labels.size
+  if not read_labels(name, label => labels.push(label)) {
+    labels.truncate(size)
+    labels.push(:name(name))
+  }
 }
 
 // Whether a location has a dot between this name and a step before it. It does unless the name is
@@ -59,7 +59,7 @@ pub fn needs_dot(name: Str) -> Bool {
 }
 
 // Gives each label to `add`, and returns whether the whole name was a pattern with no star.
-inline fn read_labels(name: Str, add: fn(take Label)) -> Bool {
+fn read_labels(name: Str, add: fn(take Label)) -> Bool {
   not name.has('*') and read_selectors(name, selector => {
     if take selector is :only(label) { add(label) }
   })
