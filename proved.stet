@@ -1,7 +1,8 @@
 // The laws of closeness, stated about the functions that users call. This file and its parts are
-// only here for their proofs, and the package's users can't import them.
+// only here for their proofs, and the package's users can't import them. The laws here are about
+// two floats.
 
-part proofs/limits, proofs/ranking, proofs/containers, proofs/one_pass, proofs/scaling
+part proofs/limits, proofs/ranking, proofs/lists, proofs/containers, proofs/one_pass, proofs/scaling
 
 import ./approx {
   Comparable, Difference, Discrepancy, Margin, Pairs, Step, Tolerance, compare, is_close,
@@ -70,88 +71,5 @@ pub proof fn any_one_tolerance_is_enough(a: F64, b: F64, c: F32, d: F32, toleran
   claim if c.is_finite() {
     is_close(c, d, tolerance)
       == (is_close(c, d, absolute) or is_close(c, d, relative) or is_close(c, d, ulps))
-  }
-}
-
-pub proof fn lists_pass_when_every_pair_does(a: List<F64>, b: List<F64>, tolerance: Tolerance) {
-  claim is_close(a, b, tolerance)
-    == (a.size == b.size and every i in 0..a.size { is_close(a[i], b[i], tolerance) })
-}
-
-pub proof fn tables_pass_when_every_row_does(
-  a: List<List<F64>>,
-  b: List<List<F64>>,
-  tolerance: Tolerance,
-) {
-  claim is_close(a, b, tolerance)
-    == (a.size == b.size and every i in 0..a.size { is_close(a[i], b[i], tolerance) })
-}
-
-pub proof fn lists_can_be_swapped(a: List<F64>, b: List<F64>, tolerance: Tolerance) {
-  claim is_close(a, b, tolerance) == is_close(b, a, tolerance)
-}
-
-pub proof fn loosening_keeps_a_list_passing(
-  a: List<F64>,
-  b: List<F64>,
-  tight: Tolerance,
-  loose: Tolerance,
-) {
-  require is_looser(loose, tight)
-
-  claim if is_close(a, b, tight) { is_close(a, b, loose) }
-}
-
-pub proof fn no_pair_is_worse_than_the_report(a: List<F64>, b: List<F64>, tolerance: Tolerance) {
-  require a.size == b.size
-
-  claim every i in 0..a.size {
-    if compare(a[i], b[i], tolerance) is some(found) {
-      compare(a, b, tolerance) is some(worst) and not is_worse(found, worst)
-    }
-  }
-}
-
-pub proof fn the_report_leads_to_its_pair(a: List<F64>, b: List<F64>, tolerance: Tolerance) {
-  require a.size == b.size
-
-  claim if compare(a, b, tolerance) is some(worst) {
-    worst.path() is [:item(i)]
-      and i < a.size
-      and compare(a[i], b[i], tolerance) is some(found)
-      and identical(found.difference, worst.difference)
-      and not is_worse(worst, found)
-  }
-}
-
-// A user's type, which makes each of the calls that Pairs offers.
-pub type Signal = silent | sampled(channel: Int, gain: F32, samples: List<F64>)
-
-pub Signal is Comparable {
-  fn pair_parts(self, other: Signal, edit pairs: Pairs) {
-    match (self, other) {
-      (:silent, :silent) => {}
-      (:sampled(channel, gain, samples), :sampled(other_channel, other_gain, other_samples)) => {
-        pairs.part("gain", gain, other_gain)
-        pairs.exact("channel", channel, other_channel)
-        pairs.part("samples", samples, other_samples)
-      }
-      else => pairs.mismatch("one case", "another")
-    }
-  }
-}
-
-pub proof fn a_variant_passes_when_its_case_and_parts_do(
-  a: Signal,
-  b: Signal,
-  tolerance: Tolerance,
-) {
-  claim is_close(a, b, tolerance) == match (a, b) {
-    (:silent, :silent) => true
-    (:sampled(channel, gain, samples), :sampled(other_channel, other_gain, other_samples)) =>
-      channel == other_channel
-        and is_close(gain, other_gain, tolerance)
-        and is_close(samples, other_samples, tolerance)
-    else => false
   }
 }

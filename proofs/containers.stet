@@ -1,41 +1,8 @@
 // Each container keeps the rules for items of any type, so they hold however containers are nested.
+// lists.stet has the law for lists, and the `is_report_for` that the other sequences share. A
+// sample variant stands for a user's own type.
 
 part of proved
-
-// Whether `report` is right for two sequences. If their sizes differ, it gives those. Otherwise
-// it's none just if every pair is close, and else leads to a pair that no other is worse than.
-spec fn is_report_for<T: Comparable>(
-  report: Discrepancy?,
-  a: [T],
-  b: [T],
-  tolerance: Tolerance,
-) -> Bool {
-  if a.size != b.size {
-    return report is some(worst)
-      and worst.path().is_empty()
-      and worst.difference is :sizes(left, right)
-      and left == a.size
-      and right == b.size
-  }
-
-  worst = report else return every i in 0..a.size { is_close(a[i], b[i], tolerance) }
-
-  (any i in 0..a.size {
-    compare(a[i], b[i], tolerance) is some(found)
-      and identical(worst, discrepancy.inside(:item(i), found))
-  })
-    and every i in 0..a.size {
-      if compare(a[i], b[i], tolerance) is some(found) { not is_worse(found, worst) }
-    }
-}
-
-pub proof fn lists_report_their_worst_item<T: Comparable>(
-  a: List<T>,
-  b: List<T>,
-  tolerance: Tolerance,
-) {
-  claim if compare(a, b, tolerance) returns report { is_report_for(report, a, b, tolerance) }
-}
 
 pub proof fn slices_report_their_worst_item<T: Comparable>(a: [T], b: [T], tolerance: Tolerance) {
   claim if compare(a, b, tolerance) returns report { is_report_for(report, a, b, tolerance) }
@@ -102,4 +69,36 @@ pub fn check_agrees_with_compare<T: Comparable>(a: T, b: T, tolerance: Tolerance
 
   approx.check(a, b, tolerance) catch worst { return worst }
   none
+}
+
+// A user's type, which makes each of the calls that Pairs offers.
+pub type Signal = silent | sampled(channel: Int, gain: F32, samples: List<F64>)
+
+pub Signal is Comparable {
+  fn pair_parts(self, other: Signal, edit pairs: Pairs) {
+    match (self, other) {
+      (:silent, :silent) => {}
+      (:sampled(channel, gain, samples), :sampled(other_channel, other_gain, other_samples)) => {
+        pairs.part("gain", gain, other_gain)
+        pairs.exact("channel", channel, other_channel)
+        pairs.part("samples", samples, other_samples)
+      }
+      else => pairs.mismatch("one case", "another")
+    }
+  }
+}
+
+pub proof fn a_variant_passes_when_its_case_and_parts_do(
+  a: Signal,
+  b: Signal,
+  tolerance: Tolerance,
+) {
+  claim is_close(a, b, tolerance) == match (a, b) {
+    (:silent, :silent) => true
+    (:sampled(channel, gain, samples), :sampled(other_channel, other_gain, other_samples)) =>
+      channel == other_channel
+        and is_close(gain, other_gain, tolerance)
+        and is_close(samples, other_samples, tolerance)
+    else => false
+  }
 }

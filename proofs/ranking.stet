@@ -1,4 +1,4 @@
-// What a report says, and which discrepancy it's about, by the order in order.stet.
+// What a report says of two floats, and that each discrepancy is graded by the order in order.stet.
 
 part of proved
 
@@ -43,87 +43,11 @@ pub proof fn a_location_changes_no_grade(step: Step, found: Discrepancy, toleran
   claim is_graded(discrepancy.inside(step, found), tolerance) == is_graded(found, tolerance)
 }
 
-pub proof fn no_pair_outranks_the_report(
-  a: List<F64>,
-  b: List<F64>,
-  at: Size,
-  tolerance: Tolerance,
-) {
-  require at < a.size, a.size == b.size
-
-  claim if compare(a[at], b[at], tolerance) is some(found) {
-    compare(a, b, tolerance) is some(worst)
-      and not outranks(found.difference, worst.difference, tolerance)
-  }
-
-  if compare(a[at], b[at], tolerance) is some(found) and compare(a, b, tolerance) is some(worst) {
-    prove every i in 0..a.size {
-      if compare(a[i], b[i], tolerance) is some(each) { is_graded(each, tolerance) }
-    }
-
-    // The report is one of those, with a step added.
-    prove is_graded(worst, tolerance)
-    discrepancy.is_worse_is_that_order(found, worst, tolerance)  // This links the two orders.
-  }
-}
-
-// Someone who reads of a small gap would never guess that another result had blown up.
-pub proof fn a_finite_gap_never_hides_a_nan(
-  a: List<F64>,
-  b: List<F64>,
-  at: Size,
-  tolerance: Tolerance,
-) {
-  require at < a.size, a.size == b.size
-  require a[at].is_finite() != b[at].is_finite()
-
-  claim compare(a, b, tolerance) is some(worst) and worst.difference is :not_finite(_, _)
-
-  no_pair_outranks_the_report(a, b, at, tolerance)
-}
-
 // A report never gives a distance that the tolerance allows.
 pub proof fn a_reported_gap_misses_every_limit(a: F64, b: F64, tolerance: Tolerance) {
   claim if compare(a, b, tolerance) is some(found) and found.difference is :too_far(_, _, gap) {
     gap.absolute > tolerance.absolute
       and not (gap.relative <= tolerance.relative)
       and gap.ulps > tolerance.ulps
-  }
-}
-
-// Someone who raises an absolute limit to the difference in the report gets a pass.
-pub proof fn the_reported_difference_is_enough(
-  a: List<F64>,
-  b: List<F64>,
-  at: Size,
-  absolute: Margin,
-  raised: Margin,
-  nan_matches_nan: Bool,
-) {
-  require at < a.size, a.size == b.size
-
-  spec tolerance = Tolerance { absolute, nan_matches_nan }
-
-  claim if compare(a, b, tolerance) is some(worst)
-      and worst.difference is :too_far(_, _, gap)
-      and raised >= gap.absolute {
-    is_close(a[at], b[at], Tolerance { absolute: raised, nan_matches_nan })
-  }
-
-  no_pair_outranks_the_report(a, b, at, tolerance)  // So this pair ranks no higher than the report.
-  if compare(a[at], b[at], tolerance) is some(found) and compare(a, b, tolerance) is some(worst) {
-    the_report_leads_to_its_pair(a, b, tolerance)
-    if found.difference is :too_far(_, _, gap) and worst.difference is :too_far(_, _, worst_gap) {
-      a_reported_gap_misses_every_limit(a[at], b[at], tolerance)
-      if worst.path() is [:item(i)] { a_reported_gap_misses_every_limit(a[i], b[i], tolerance) }
-      prove gap.absolute > absolute
-      prove worst_gap.absolute > absolute
-      prove if absolute > 0.0 and gap.absolute > worst_gap.absolute {
-        gap.absolute / absolute >= worst_gap.absolute / absolute
-      }
-
-      // A wider gap would need at least as much loosening, and would win a tie.
-      prove gap.absolute <= worst_gap.absolute
-    }
   }
 }
