@@ -1,7 +1,10 @@
 # approx
-Approximate equality for floats, and for structures that contain them, in Stet. Use it to check results against references, or to decide when a solver should stop. A failed comparison reports the worst discrepancy and where it lies. A [plan](#plans) gives each part of a structure its own tolerance, and either can be [scaled](#scaling) by one factor.
+approx is a Stet package that tells you whether two floats, or two structures that contain floats, are close enough to count as equal. If they aren't, it reports the worst discrepancy and where it lies. Use it to check computed results against references in a test, or to decide when an iterative solver should stop.
 
-Add it to your project with `stet add PATH/TO/THIS/FOLDER local/approx`. Then:
+Its main rules for floats and containers are proved for every input. Whole comparisons that use a plan of several tolerances are only tested, as is the text of a report. [The last section](#whats-proved-and-whats-tested) says which is which.
+
+## Getting started
+Add the package to your project with `stet add PATH/TO/THIS/FOLDER local/approx`. Then put this in a .stet file, and run `stet test` on that file. The later examples go on in the same file.
 
 ```stet
 import local/approx { Comparable, Pairs, Tolerance }
@@ -16,13 +19,15 @@ test "floats and sequences" {
 }
 ```
 
+There are three calls, and each makes one pass over the values.
+
 | Call | What it does |
 |-|-|
 | `is_close(left, right, tolerance)` | Returns the verdict. |
 | `compare(left, right, tolerance)` | Returns the worst `Discrepancy`, or none if the values are close. |
 | `check(left, right, tolerance)` | Fails with the worst `Discrepancy`, if there is one. |
 
-They take F64s and F32s, any nesting of lists, slices, arrays, deques, optionals, `Box` and `Frozen`, and your own types. Each makes one pass over the values. demo/main.stet is a whole program, with a solver and a simulation.
+They take F64s and F32s, any nesting of lists, slices, arrays, deques, optionals, `Box` and `Frozen`, and [your own types](#your-own-types). demo/main.stet is a whole program, with a solver and a simulation.
 
 ## Tolerances
 Two finite floats are close if they meet **any one** of the limits. Each is zero unless you set it, so `Tolerance {}` asks for equality.
@@ -41,7 +46,7 @@ Two finite floats are close if they meet **any one** of the limits. Each is zero
 - A limit can be infinite, but a negative or NaN one panics. For one that comes from input, `approx.Margin.of(x)` returns none instead.
 
 ## Your own types
-Write a function that pairs up corresponding parts and names them.
+To compare a record or a variant, make it `Comparable`, with a function that pairs up corresponding parts and names them.
 
 ```stet
 type Shape = point | ball(radius: F64)
@@ -108,10 +113,6 @@ test "a tolerance for each part" {
 
 **Patterns** are written as a location prints, such as `bodies[2].mass`. `[*]` stands for any index. A leading `**` stands for any number of steps, even none, as in `**.mass` or `**[0]`. Names match whole. A pattern covers each place that it matches, and everything inside it.
 
-**A part's name may spell several steps.** One that's a well-formed pattern with no star counts as the steps that it spells, and an empty name counts as no step. So `position`, `**.x` and `position.x` each cover a part named `position.x`, and a part named `[1][2]` inside `m` is located at `m[1][2]`. A report's `path()` still has each name as it was given.
-
-**Any other name, such as `x[*]`, `x[01]` or `x..b`, is one step that can't be written.** Cover it by a place that encloses it. A location that passes through one is refused as a pattern, or means something else. Any other `location()` that isn't empty is a pattern that covers the place that was reported.
-
 **Which tolerance applies** never depends on the order of the overrides:
 1. Of the overrides that cover a pair of floats, the one that matches the deepest place wins. So `**.mass` beats `[0]` at `[0].mass`.
 2. If several match that place, read them from the last step backward. At the first difference, an index beats `[*]`, and anything beats `**`, even the start of a pattern. So `[*][1]` beats `[0][*]`, and `mass` beats `**.mass`.
@@ -119,11 +120,11 @@ test "a tolerance for each part" {
 
 The winner replaces the whole tolerance, including `nan_matches_nan`. No override excuses a difference in shape or in an exact part.
 
-**Building a plan fails** with a `PatternError` if a pattern is malformed, has no step or is given twice. It has the `pattern`, and a `problem` of `:malformed`, `:no_step` or `:repeated`. An index is written as it prints, so `[01]` is malformed.
-
 **The report** names the override that judged its pair, if one did. `pattern()` returns that pattern, and the printed line ends with it, as in `at [0].mass: 1 vs NaN under [*].mass`.
 
 **The tally** is a list of `Count`s: the default's, and then each override's in the order given. Each has its `pattern` (none for the default), how many pairs of floats it `judged`, and how many of those `failed`. Equal pairs count. Floats in exact parts, or left unpaired by a difference in shape, don't. An override that judges nothing isn't an error, since a list may be empty, so look for a zero to catch a misspelt pattern.
+
+**Building a plan fails** with a `PatternError` if a pattern is malformed, has no step or is given twice. It has the `pattern`, and a `problem` of `:malformed`, `:no_step` or `:repeated`. An index is written as it prints, so `[01]` is malformed.
 
 ## Scaling
 `scaled(factor)` returns a looser copy of a tolerance or a plan, for a solver's coarse stage or a rougher method. It can be used wherever the original can, and scaled again.
@@ -148,10 +149,27 @@ Each of the three limits is multiplied by the factor, so one that's zero stays z
 - **The factor** has to be finite and at least 1. Any other fails with a `FactorError`, which has the `factor`.
 - **Scaling can stop `relative` from checking anything.** 0.001 scaled by 1000 is 1. A relative limit of 1 accepts any two finite floats of one sign, and one of 2 accepts any two finite floats at all. That isn't an error, so keep the product well under 1, for a plan's default and for each override.
 - **`ulps`** goes to the whole number that's nearest to the exact product, and a half goes up. So 3 scaled by 1.5 is 5. But 5 scaled by 1.7 is 8, since that F64 is a little under 17/10.
-- **Each scaling rounds,** so scaling twice can differ from scaling once by the product. For a series of stages, scale the original each time.
+- **Each scaling rounds.** Relative 0.3 scaled by 3 is 0.8999999999999999, and scaling twice can differ from scaling once by the product. For a series of stages, scale the original each time.
 - **A limit that grows too large** isn't an error. `absolute` or `relative` becomes infinite, and `ulps` stops at the largest u64. Each of those accepts any two finite floats.
 
+## Unusual names
+This only matters if one of your parts has a name that's empty, or has a dot, a bracket or a star in it.
+
+**A part's name may spell several steps.** One that's a well-formed pattern with no star counts as the steps that it spells, and an empty name counts as no step. So `position`, `**.x` and `position.x` each cover a part named `position.x`, and a part named `[1][2]` inside `m` is located at `m[1][2]`. A report's `path()` still has each name as it was given.
+
+**Any other name, such as `x[*]`, `x[01]` or `x..b`, is one step that can't be written.** Cover it by a place that encloses it. A location that passes through one is refused as a pattern, or means something else. Any other `location()` that isn't empty is a pattern that covers the place that was reported.
+
 ## Limits
+**Some uses don't compile.**
+- You can't compare tuples or Maps. Put their contents in a type of your own.
+- You can't compare a `List<F32>` against a `List<F64>`. Widen it first, with `list.map(x => F64(x))`.
+- An `Int?` can't be an exact part. Compare it yourself, and call `mismatch` if the sides differ.
+- A `Plan` can't be a `const`. Build it in a function.
+
+**A literal list can panic against ranged floats.** A literal list that's compared with a list of ranged floats takes their type, so a value that's out of range panics in your code, before the comparison begins. With `type Mass = F64 where it > 0.0`, comparing a `List<Mass>` with `[x]` panics if x is -0.001. Convert the masses to F64s first.
+
+**A report can name a slight miss ahead of a large one.** Under a plan, the slightest miss of a tolerance that asks for equality outranks a miss by any finite multiple. If the default is absolute 0.001 and `[0]` asks for equality, then [1, 1] against [1.0000000000000002, 1e9] is reported at `[0]`. The tally still counts both failures.
+
 **Depth.** Comparison recurses, and panics if it runs out of stack. A linked list of this many simple nodes works, with or without a plan:
 
 | Kind of build | Each holds the next in a `Box` | Each holds the next in a list |
@@ -169,61 +187,70 @@ Allow fewer if your `pair_parts` needs much stack, or if the comparison is calle
 
 **Time** is otherwise in proportion to the structure's size. A large plan looks its patterns up, so you can give each of 100,000 measurements its own override. Each place then costs more only for long patterns, or for many that nearly match it with `[*]` in different steps.
 
-## What's proved
-The laws are in proved.stet and proofs/.
+## What's proved and what's tested
+In short, the verdict on two floats is proved, apart from the accuracy of their ratio. With one tolerance, so are the verdict and the report for every built-in container. Under a plan, the proofs show that one pair at one place is judged by the right tolerance, but what a whole call returns is only tested. So is everything that reads or prints text. Nothing is proved of your own `pair_parts`.
 
-**Two floats.** For all F64s and all F32s, and every tolerance:
+`stet prove` checks the proofs, whose laws are in proved.stet and proofs/. `stet test --scripts` runs the tests, including the examples on this page. The slow model that's mentioned below is tests/trees/model.stet, which is written from the rules alone and is compared with the package on generated trees.
+
+### Two floats
+These are proved for all F64s and all F32s, and every tolerance:
 - Swapping the sides never changes the verdict, and loosening a tolerance never turns a pass into a failure.
 - Equal floats are close, including the two zeros. An infinity matches only itself, and NaN matches only NaN, exactly when that's requested.
-- Unequal finite floats pass exactly when their rounded difference or their computed ratio is within its limit, or they're at most `ulps` steps apart, going from each float to the next. The ratio's accuracy is only tested.
+- Unequal finite floats pass exactly when their rounded difference or their computed ratio is within its limit, or they're at most `ulps` steps apart, going from each float to the next.
 - A report gives the two floats, each on its own side, and those same three distances. For F64s, none of those is within its limit.
 - For F64s, a relative limit under 1 never by itself accepts opposite signs, or zero against another number. One of 1 or more accepts any two finite floats of one sign.
 
-**Containers,** with one tolerance. For items of any type, and so for any nesting, unless the comparison panics or never ends:
+These are only tested:
+- The computed ratio is the true one or an F64 next to it, so a pair that meets the relative limit always passes. All three measures are checked against exact arithmetic.
+- The ratio of unequal floats is never zero, so `Tolerance {}` asks for equality, and a `relative` left at zero accepts nothing more.
+- A relative limit of 2 accepts any two finite floats, and one of 1 accepts any two F32s of one sign.
+- An F32 that's compared with an F64 is widened.
+
+### Containers and your own types
+These are proved with one tolerance. They hold for items of any type, and so for any nesting, unless the comparison panics or never ends:
 - A list, a slice, an array or a deque passes exactly when the sizes match and every pair passes.
 - If the sizes differ, the report gives both. Otherwise it's about the worst failing pair, and its path begins with that pair's index.
 - An optional, a `Box` or a `Frozen` gets the report of what it holds. None matches only none.
 - `is_close`, `compare` and `check` agree.
 
-For lists of F64s too, swapping the sides never changes the verdict, and loosening never turns a pass into a failure. One sample variant, which uses `part`, `exact` and `mismatch`, is proved to pass exactly when its cases and parts match. Nothing is proved of your own `pair_parts`.
+For lists of F64s, it's also proved that swapping the sides never changes the verdict, and that loosening never turns a pass into a failure. One sample variant, which uses `part`, `exact` and `mismatch`, is proved to pass exactly when its cases and parts match. Arrays are proved at a few sample sizes, but they run the same code as slices, which are proved at every size.
 
-**Ranking,** with one tolerance. Two discrepancies of any kinds rank in the order given above. For lists of F64s, it's also proved that no pair outranks the report in that order, and so:
+Which part of a record or a variant is reported, and under what name, is only tested, by examples and against the slow model.
+
+### Ranking and reports
+With one tolerance, it's proved that two discrepancies of any kinds rank in the order given above. For lists of F64s, it's also proved that no pair outranks the report in that order, and so:
 - A finite gap is never reported while a finite float is paired with a NaN or an infinity.
 - If `absolute` is the only limit, and the report is of a finite gap, raising the limit to that difference makes every pair pass.
 
-**One pass.** A comparison judges no more pairs than there are floats on one side. With one tolerance, that's proved for a single float, for a list, slice, array or deque of F64s, for an F64 inside an optional, a `Box` and a `Frozen`, and for the sample variant. Under a plan, it's proved for `tally_under` on a list of F64s.
+It's only tested that a tie goes to the first pair, and that the multiple by which a gap is ranked is never NaN. The same goes for the text of a report and of a location, and for what a failed test shows.
 
-**Plans.** For any patterns and names, once they've been read as steps:
+### Comparing under a plan
+These are proved for any patterns and names, once they've been read as steps:
 - However large the plan, the override that's chosen at a place is the one that the rules above give. It depends only on the steps that lead there, and the same pattern is chosen in any order of the overrides.
 - A pair of F64s there gets the verdict that the chosen tolerance alone would give it. It's counted once, for that tolerance and no other.
 
-That covers one pair at one place. What a call under a plan returns is only tested: that it reaches every pair, that its report has the right floats, location and pattern, and that its tally gives those counts.
+These are only tested:
+- A call reaches every pair, its report has the right floats, location and pattern, and its tally gives the right counts. The location, pattern and tally are checked against the slow model, with the sides both ways round.
+- Loosening any of a plan's tolerances never fails another pair, and a plan of equal tolerances agrees with that tolerance alone.
+- Just the well-formed texts are accepted as patterns, and no two mean the same. Every text of up to six characters is tried, from one or two characters of each kind.
+- A name counts as the steps that it spells, and a reported location covers its place.
 
-**Scaling.** For every tolerance, plan and factor:
+### Scaling a tolerance or a plan
+These are proved for every tolerance, plan and factor:
 - A factor is refused exactly when it's under 1 or isn't finite, and the error gives it.
-- `absolute` and `relative` are multiplied by it, and the choice about NaN is kept. No limit is lowered, a zero stays zero, and a factor of 1 changes nothing. That `ulps` becomes the nearest whole number is only tested.
+- `absolute` and `relative` are multiplied by it, and the choice about NaN is kept. No limit is lowered, a zero stays zero, and a factor of 1 changes nothing.
 - The largest `ulps` accepts any two finite floats.
 - A scaled plan is the same value as a plan that's built from the same patterns with each tolerance scaled, so no comparison can tell them apart. At every place, it chooses the same pattern as the original.
 
-The claims about arrays are proved at a few sample sizes. An array of any size runs the same code as a slice, whose claims cover every size.
+It's only tested, against exact arithmetic, that a scaled `ulps` is the whole number nearest to the product, or else the largest u64. Whole comparisons under a scaled plan are checked against the slow model.
 
-No index, sum or conversion in the package can fail, unless a tally counts past 2^63. A structure that's nested deeply enough can still overflow the stack.
+### Time, depth and panics
+It's proved of some structures that a comparison takes one pass, judging no more pairs than there are floats on one side. With one tolerance, those are a single float, a list, slice, array or deque of F64s, an F64 inside an optional, a `Box` and a `Frozen`, and the sample variant. Under a plan, it's proved for `tally_under` on a list of F64s. It's also proved that no index, sum or conversion in the package can fail, unless a tally counts past 2^63.
 
-## What's only tested
-- That the rounded ratio is the true one or an F64 next to it, and so that a pair which meets the relative limit always passes. The claims only give its formula. All three measures are checked against exact arithmetic, for F64s and F32s.
-- That the ratio of unequal floats is never zero. So it's only tested that `Tolerance {}` asks for equality, and that a `relative` left at zero accepts nothing more.
-- That a relative limit of 2 accepts any two finite floats, and that one of 1 accepts any two F32s of one sign.
-- That a tie goes to the first pair, and that the multiple by which a gap is ranked is never NaN.
-- Which part of a record or a variant is reported, and under what name. That's checked against a slow model on generated trees, and by examples.
-- One pass through nested containers, by nesting each kind 200 deep.
-- Whole comparisons under a plan: the report, the tally, swapping the sides, loosening a tolerance, and that a plan of equal tolerances agrees with that tolerance alone. They're checked on generated trees and plans, the first three against the slow model.
-- That a scaled `ulps` is the whole number nearest to the product, or else the largest u64. It's checked against exact arithmetic. Whole comparisons under a scaled plan are checked against the slow model.
-- Which steps a name spells, and that a reported location covers its place. Names are checked against the slow model, against the nested parts and items that they spell, and by using each short name's location as a pattern.
-- Which texts are patterns, and that no two mean the same. Every text of up to six characters is tried, from one or two of each kind.
-- That each kind of build handles the depths in the table above (test/depth.sh), and that a plan stays quick on deep and wide structures (test/large.sh).
-- That only the reported exact part is printed, on generated nestings, and that a large shared one is refused quickly (test/speed.sh).
-- That a plan with an override for each float stays quick, in tables of several layouts (test/speed.sh).
-- The text of a report and of a location, what a failed test shows, and comparing an F32 with an F64.
+These are only tested:
+- Nested containers take one pass too. Each kind is nested 200 deep.
+- Each kind of build handles the depths in the table above, and approx.stet gives the same figures (test/depth.sh). A structure that's deep enough still overflows the stack.
+- A plan stays quick on deep and wide structures, and with an override for each float (test/speed.sh).
+- Only the reported exact part is printed, and a large shared one is refused quickly.
 
-## What's checked at run time
-That a limit isn't negative or NaN, wherever your code builds a `Tolerance` from a number that the compiler can't show to be valid. And that a comparison under a plan keeps its plan, and leaves only the places that it entered.
+Two things are checked at run time. A limit is checked not to be negative or NaN, wherever your code builds a `Tolerance` from a number that the compiler can't show to be valid. A comparison under a plan checks that it keeps its plan, and leaves only the places that it entered.
