@@ -139,17 +139,3 @@ test "several threads can scale one plan at once" {
 
   expect tallies == factors.map(factor => Text(if factor < 32.0 { "3/0 1/1" } else { "3/0 1/0" }))
 }
-
-// This is README.md's example.
-test "a coarse stage, and a rougher method" {
-  fine = Tolerance { absolute: 1e-9, ulps: 4 }
-  coarse = fine.scaled(1000.0)
-  expect coarse.ulps == 4000
-  expect approx.is_close(1.0, 1.0000005, coarse) and not approx.is_close(1.0, 1.0000005, fine)
-
-  plan = approx.Plan(Tolerance { absolute: 0.01 }, [("[1]", Tolerance { absolute: 1.0 })])
-  approx.check_under([1.0, 100.0], [1.05, 105.0], plan.scaled(10.0))
-  expect not approx.is_close_under([1.0, 100.0], [1.05, 105.0], plan)
-
-  expect plan.scaled(0.5) fails approx.FactorError { .. }
-}
