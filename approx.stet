@@ -23,7 +23,6 @@ must only panic explicitly
 
 part pairs, walk, built_in, proofs/items, proofs/judging
 
-import hint
 import type_parts { Array, Optional, Slice }
 import ./discrepancy
 import ./floats { Binary }

@@ -59,8 +59,6 @@ fn Pairs.enter(edit self, step: StepView) {
 }
 
 fn Pairs.leave(edit self, step: StepView) {
-  // Inlined, this makes `part` too large to inline, which slows small records by up to 30%.
-  hint.no_inline()
   earlier = @walk().leave()
   if earlier is none and @worst is none { return }  // This is usual, and saves moving both.
   if replace(edit @worst, earlier) is some(found) { @note_inside(step, found) }
