@@ -1,4 +1,4 @@
-// Gives every container the same items, and expects the report that a list gets. trees.tests checks
+// Gives every container the same items, and expects the report that a list gets. trees/ checks
 // that one against a model.
 import approx { Tolerance }
 import ./support/helpers { report }
